@@ -1,0 +1,37 @@
+// Amounts, prices and ratios. Every rounding to whole yen is here, and none overstates collateral.
+
+// With this limit, a few amounts can be added up within 64 bits.
+pub const max_yen = 1_000_000_000_000_000_000
+
+pub type Yen = Int where 0 <= it <= max_yen
+pub type PositiveYen = Int where 1 <= it <= max_yen
+pub type Balance = Int where -max_yen <= it <= max_yen
+pub type Shares = Int where it >= 0
+pub type PositiveShares = Int where it >= 1
+
+pub type FourPlaces = Decimal(4)
+const units_in_one = 10_000
+
+// Yen for each share. Exchanges quote fractions of a yen.
+pub type Price = FourPlaces where it >= 0
+pub type Ratio = FourPlaces where 0 <= it <= 1
+
+// What the shares are worth, rounded down, or none if that's above max_yen.
+pub fn market_value(shares: Shares, price: Price) -> Yen? {
+  spec whole_yen = shares * price.units / 10_000
+
+  claim if result is some(value) { value == whole_yen } else { whole_yen > max_yen }
+
+  Yen.of(i128(shares) * price.units / units_in_one)
+}
+
+// What's left of a value after a discount, rounded down.
+pub fn discounted(value: Yen, discount: Ratio) -> Yen { value - portion(value, discount) }
+
+// A ratio of a value, rounded up.
+pub fn portion(value: Yen, ratio: Ratio) -> Yen {
+  claim (result - 1) * 10_000 < value * ratio.units <= result * 10_000
+  claim result <= value
+
+  Int((i128(value) * ratio.units + units_in_one - 1) / units_in_one)
+}
