@@ -1,0 +1,122 @@
+// One client's calls. Only this module can change what's demanded or credited.
+import time { Date }
+import ./calendar { Deadline }
+import ./money { PositiveYen, Yen, max_yen }
+
+pub type Status = open | met(Date) | canceled(Date)
+
+pub data Call {
+  number: Int,  // A client's calls are numbered from 1.
+  opened: Date,
+  deadline: Deadline,
+  demanded: PositiveYen,
+  credited: Yen = 0,
+  status: Status = :open,
+} where credited <= demanded
+
+pub fn Call.owed(self) -> Yen {
+  if @status is :open { @demanded - @credited } else { 0 }
+}
+
+// The part of a deposit or a sale that went to one call.
+pub data Credit { call: Int, yen: PositiveYen, still_owed: Yen }
+
+// Every call that the client has had, oldest first.
+pub type Ledger { pub readonly calls: List<Call> = [] }
+  claim @calls.sum(call => call.owed()) <= max_yen
+  claim every at, call in @calls { call.number == at + 1 }
+  claim every call in @calls { (call.status is :met(_)) == (call.credited == call.demanded) }
+  // No call is ever dropped, raised or given another deadline, and one that has ended is final.
+  claim every method {
+    @calls.size >= (old @calls).size
+      and every at, was in old @calls { is_later_state(was, @calls[at]) }
+  }
+  claim every method except [cancel_open] { cancels_nothing(old self, self) }
+
+spec fn is_later_state(was: Call, now: Call) -> Bool {
+  now.opened == was.opened
+    and now.deadline == was.deadline
+    and now.demanded == was.demanded
+    and now.credited >= was.credited
+    and (was.status is :open or now == was)
+}
+
+pub spec fn cancels_nothing(before: Ledger, after: Ledger) -> Bool {
+  every at, call in after.calls {
+    if call.status is :canceled(_) { before.calls.get(at) == call }
+  }
+}
+
+// No call has got anything while an older one stays open.
+pub spec fn is_oldest_first(before: [Call], after: [Call]) -> Bool {
+  before.size == after.size and every newer in 0..after.size {
+    if after[newer] != before[newer] {
+      every older in 0..newer { after[older].status is not :open }
+    }
+  }
+}
+
+pub spec fn Ledger.credited(self) -> Int { @calls.sum(call => call.credited) }
+
+pub fn Ledger.new() -> Ledger { Ledger {} }
+
+// What the open calls still ask for, together.
+pub fn Ledger.owed(self) -> Yen { @calls.sum(call => call.owed()) }
+
+// Opens a call for the part of a shortfall that the open calls don't ask for yet, if there is one.
+pub fn Ledger.demand(edit self, shortfall: Yen, today: Date, deadline: Deadline) -> Call? {
+  claim @owed() == max((old self).owed(), shortfall)
+  claim if result is some(call) {
+    @calls == old @calls + [call] and call.opened == today and call.deadline == deadline
+  } else {
+    @calls == old @calls
+  }
+
+  demanded = try PositiveYen.of(shortfall - @owed())
+  call = Call { number: @calls.size + 1, opened: today, deadline, demanded }
+  @calls.push(call)
+  call
+}
+
+// Shares an amount among the open calls, oldest first. Any excess is credited to none.
+pub fn Ledger.credit(edit self, amount: Yen, today: Date) -> List<Credit> {
+  spec before = old @calls
+
+  claim result.sum(credit => credit.yen) == min(amount, (old self).owed())
+  claim @owed() == (old self).owed() - result.sum(credit => credit.yen)
+  claim @credited() == (old self).credited() + result.sum(credit => credit.yen)
+  claim is_oldest_first(before, @calls)
+
+  var credits = List<Credit>(), left = amount
+  for at, edit call in @calls {
+    invariant left == max(amount - before[..at].sum(was => was.owed()), 0)
+    invariant credits.sum(credit => credit.yen) == amount - left
+    invariant @calls.sum(now => now.owed()) == before.sum(was => was.owed()) - (amount - left)
+    invariant @calls.sum(now => now.credited) == before.sum(was => was.credited) + amount - left
+    invariant if left > 0 {
+      every older in 0..at { @calls[older].status is not :open }
+    }
+
+    invariant is_oldest_first(before, @calls)
+
+    yen = PositiveYen.of(min(left, call.owed())) else continue
+    left -= yen
+    call.credited += yen
+    if call.credited == call.demanded { call.status = :met(today) }
+    credits.push(Credit { call: call.number, yen, still_owed: call.owed() })
+  }
+
+  credits
+}
+
+// Cancels every open call, and returns them as they were.
+pub fn Ledger.cancel_open(edit self, today: Date) -> List<Call> {
+  claim @owed() == 0
+
+  open = @calls.filter(call => call.status is :open)
+  for edit call in @calls {
+    if call.status is :open { call.status = :canceled(today) }
+  }
+
+  open
+}
