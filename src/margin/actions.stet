@@ -1,0 +1,32 @@
+// What a client can do, and why it may be refused.
+import ./money { PositiveShares, PositiveYen, Price }
+
+pub data Lot { symbol: Text, shares: PositiveShares }
+pub data Trade { symbol: Text, shares: PositiveShares, price: Price }
+
+pub type Action =
+  | deposit(PositiveYen)
+  | withdraw(PositiveYen)
+  | pledge(Lot)   // Deposits securities as collateral.
+  | release(Lot)  // Withdraws pledged securities.
+  | buy(Trade)
+  | sell(Trade)
+  | sell_pledged(Trade)
+
+// Deposits and sales count toward calls. Every other action adds to the firm's risk.
+pub fn Action.meets_calls(self) -> Bool {
+  match self {
+    :deposit(_) | :pledge(_) | :sell(_) | :sell_pledged(_) => true
+    :withdraw(_) | :release(_) | :buy(_) => false
+  }
+}
+
+pub table Refusal     | message: Str {
+  restricted          | "trading is restricted"
+  call_is_open        | "a call is open"
+  below_initial_ratio | "it would leave the account below the initial ratio"
+  too_few_shares      | "the account has too few shares"
+  no_price            | "the security has no closing price yet"
+  not_collateral      | "the security isn't accepted as collateral"
+  too_large           | "an amount would be above 10^18 yen"
+}

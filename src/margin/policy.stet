@@ -1,0 +1,30 @@
+// The terms that the back office sets.
+import time { Date }
+import ./calendar { Days }
+import ./money { Ratio }
+
+// Each ratio is of an account's collateral to the market value of its positions.
+pub data Policy {
+  maintenance_ratio: Ratio,  // A close below this calls for more collateral.
+  restore_ratio: Ratio,  // Calls ask for enough to get back to this.
+  initial_ratio: Ratio,  // A purchase or a withdrawal has to leave at least this.
+  collateral_discounts: Map<Text, Ratio> = Map(),  // Only these symbols may be pledged.
+  days_to_meet: Days,  // Business days from a call to its due date.
+  urgent: UrgentRule? = none,
+  days_to_forced_selling: Days,  // Business days from the due date.
+  holidays: Set<Date> = Set(),
+  recovery_cancels_calls: Bool = false,
+  restriction: RestrictionRule,
+}
+  // Otherwise an account could be called as soon as it had bought, or had met a call.
+  where maintenance_ratio <= restore_ratio <= initial_ratio,
+    "must have maintenance_ratio <= restore_ratio <= initial_ratio"
+
+// A call that opens while the account is below this ratio gets no more than this many days.
+pub data UrgentRule { below_ratio: Ratio, days_to_meet: Days }
+
+pub type CallCount = Int where it >= 1
+
+// This many late calls, all due within a span of calendar days, restrict a client for `lasts_days`
+// calendar days after the last of them was due.
+pub data RestrictionRule { late_calls: CallCount, within_days: Days, lasts_days: Days }
