@@ -56,16 +56,21 @@ pub spec fn is_oldest_first(before: [Call], after: [Call]) -> Bool {
   }
 }
 
+pub spec fn Ledger.unmet(self) -> Int { @calls.sum(call => call.owed()) }
 pub spec fn Ledger.credited(self) -> Int { @calls.sum(call => call.credited) }
 
 pub fn Ledger.new() -> Ledger { Ledger {} }
 
 // What the open calls still ask for, together.
-pub fn Ledger.owed(self) -> Yen { @calls.sum(call => call.owed()) }
+pub fn Ledger.owed(self) -> Yen {
+  claim result == @unmet()
+
+  @calls.sum(call => call.owed())
+}
 
 // Opens a call for the part of a shortfall that the open calls don't ask for yet, if there is one.
 pub fn Ledger.demand(edit self, shortfall: Yen, today: Date, deadline: Deadline) -> Call? {
-  claim @owed() == max((old self).owed(), shortfall)
+  claim @unmet() == max((old self).unmet(), shortfall)
   claim if result is some(call) {
     @calls == old @calls + [call] and call.opened == today and call.deadline == deadline
   } else {
@@ -82,8 +87,8 @@ pub fn Ledger.demand(edit self, shortfall: Yen, today: Date, deadline: Deadline)
 pub fn Ledger.credit(edit self, amount: Yen, today: Date) -> List<Credit> {
   spec before = old @calls
 
-  claim result.sum(credit => credit.yen) == min(amount, (old self).owed())
-  claim @owed() == (old self).owed() - result.sum(credit => credit.yen)
+  claim result.sum(credit => credit.yen) == min(amount, (old self).unmet())
+  claim @unmet() == (old self).unmet() - result.sum(credit => credit.yen)
   claim @credited() == (old self).credited() + result.sum(credit => credit.yen)
   claim is_oldest_first(before, @calls)
 
@@ -111,7 +116,7 @@ pub fn Ledger.credit(edit self, amount: Yen, today: Date) -> List<Credit> {
 
 // Cancels every open call, and returns them as they were.
 pub fn Ledger.cancel_open(edit self, today: Date) -> List<Call> {
-  claim @owed() == 0
+  claim @unmet() == 0
 
   open = @calls.filter(call => call.status is :open)
   for edit call in @calls {

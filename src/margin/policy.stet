@@ -1,6 +1,6 @@
 // The terms that the back office sets.
 import time { Date }
-import ./calendar { Days }
+import ./calendar { Days, Deadline }
 import ./money { Ratio }
 
 // Each ratio is of an account's collateral to the market value of its positions.
@@ -28,3 +28,19 @@ pub type CallCount = Int where it >= 1
 // This many late calls, all due within a span of calendar days, restrict a client for `lasts_days`
 // calendar days after the last of them was due.
 pub data RestrictionRule { late_calls: CallCount, within_days: Days, lasts_days: Days }
+
+// The deadlines of the calls that open on one day.
+pub data Deadlines { usual: Deadline, urgent: Deadline }
+
+// Returns none if they'd be past the end of the calendar.
+pub fn Policy.deadlines(self, today: Date) -> Deadlines? {
+  claim if result is some(deadlines) {
+    today < deadlines.usual.due and today < deadlines.urgent.due
+  }
+
+  urgent_days = min(@urgent?.days_to_meet else @days_to_meet, @days_to_meet)
+  Deadlines {
+    usual: try Deadline.after(today, @days_to_meet, @days_to_forced_selling, @holidays),
+    urgent: try Deadline.after(today, urgent_days, @days_to_forced_selling, @holidays),
+  }
+}

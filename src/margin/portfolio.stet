@@ -30,21 +30,28 @@ pub fn Valuation.shortfall(self, ratio: Ratio) -> Int {
 pub fn Valuation.is_below(self, ratio: Ratio) -> Bool { @shortfall(ratio) > 0 }
 
 pub fn Portfolio.value(self, prices: Prices, policy: Policy) -> Valuation {
+  @value_by(policy, symbol => prices.get(symbol))
+}
+
+// The value if one security were at the price of a trade, and not at its last close.
+pub fn Portfolio.value_at_trade(self, trade: Trade, prices: Prices, policy: Policy) -> Valuation {
+  @value_by(policy, symbol => if symbol == trade.symbol { trade.price } else { prices.get(symbol) })
+}
+
+fn Portfolio.value_by(self, policy: Policy, price_of: fn(Str) -> Price?) -> Valuation {
   var positions: Yen = 0, pledged: Yen = 0
-  for symbol, shares in @positions {
-    positions = add(positions, closing_value(symbol, shares, prices))
-  }
+  for symbol, shares in @positions { positions = add(positions, worth(shares, price_of(symbol))) }
 
   for symbol, shares in @pledged {
     discount = policy.collateral_discounts.get(symbol) else fail Refusal.not_collateral
-    pledged = add(pledged, discounted(closing_value(symbol, shares, prices), discount))
+    pledged = add(pledged, discounted(worth(shares, price_of(symbol)), discount))
   }
 
   Valuation { cash: @cash, positions, pledged }
 }
 
-fn closing_value(symbol: Str, shares: PositiveShares, prices: Prices) -> Yen {
-  price = prices.get(symbol) else fail Refusal.no_price
+fn worth(shares: PositiveShares, quote: Price?) -> Yen {
+  price = quote else fail Refusal.no_price
   market_value(shares, price) else fail Refusal.too_large
 }
 
@@ -75,9 +82,7 @@ pub fn Portfolio.after(self, action: Action) -> Portfolio {
   next
 }
 
-fn settlement(trade: Trade) -> Yen {
-  market_value(trade.shares, trade.price) else fail Refusal.too_large
-}
+fn settlement(trade: Trade) -> Yen { worth(trade.shares, trade.price) }
 
 fn Portfolio.add_cash(edit self, change: Balance) {
   @cash = Balance.of(@cash + change) else fail Refusal.too_large

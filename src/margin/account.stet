@@ -1,0 +1,110 @@
+// One client's account: what a close does to its calls, and what an action is worth against them.
+import time { Date }
+import ./actions { Action, Refusal }
+import ./calls { Call, Credit, Ledger, cancels_nothing, is_oldest_first }
+import ./policy { Deadlines, Policy }
+import ./portfolio { Portfolio, Prices, Valuation }
+import ./restrictions { Standing }
+
+pub type Account { pub readonly portfolio: Portfolio, pub readonly ledger: Ledger }
+
+// What a close did. Canceled calls are shown as they were just before it.
+pub type Change = opened(Call) | canceled(List<Call>)
+
+pub fn Account.new() -> Account { Account { portfolio: Portfolio {}, ledger: Ledger() } }
+
+pub fn Account.standing(self, today: Date, policy: Policy) -> Standing {
+  Standing.on(today, @ledger.calls, policy.restriction)
+}
+
+// Opens or cancels calls, given the portfolio's value at today's close.
+internal fn Account.close(
+  edit self,
+  valuation: Valuation,
+  today: Date,
+  deadlines: Deadlines,
+  policy: Policy,
+) -> Change? {
+  claim follows_close(old @ledger, @ledger, valuation, policy)
+  claim identical(@portfolio, old @portfolio)
+
+  shortfall = valuation.shortfall(policy.restore_ratio)
+  if valuation.is_below(policy.maintenance_ratio) {
+    is_urgent = policy.urgent is some(rule) and valuation.is_below(rule.below_ratio)
+    deadline = if is_urgent { deadlines.urgent } else { deadlines.usual }
+    :opened(try @ledger.demand(shortfall, today, deadline))
+  } else if policy.recovery_cancels_calls and shortfall <= 0 and @ledger.owed() > 0 {
+    :canceled(@ledger.cancel_open(today))
+  } else {
+    none
+  }
+}
+
+// Below the maintenance ratio, the open calls grow to the shortfall, and never beyond it.
+pub spec fn follows_close(before: Ledger, after: Ledger, value: Valuation, policy: Policy) -> Bool {
+  if value.is_below(policy.maintenance_ratio) {
+    after.unmet() == max(before.unmet(), value.shortfall(policy.restore_ratio))
+      and keeps_every_call(before, after)
+  } else if policy.recovery_cancels_calls and not value.is_below(policy.restore_ratio) {
+    after.unmet() == 0
+  } else {
+    after == before
+  }
+}
+
+pub spec fn keeps_every_call(before: Ledger, after: Ledger) -> Bool {
+  before.calls.size <= after.calls.size and after.calls[..before.calls.size] == before.calls
+}
+
+// Takes an action, and credits the calls with what it took off the shortfall. So whatever is
+// credited has left the shortfall, and the next close can't demand it again.
+internal fn Account.act(
+  edit self,
+  action: Action,
+  today: Date,
+  prices: Prices,
+  policy: Policy,
+) -> List<Credit> {
+  spec was = old self
+
+  claim if fails { identical(self, was) }
+  claim is_oldest_first(was.ledger.calls, @ledger.calls), cancels_nothing(was.ledger, @ledger)
+  claim if succeeds { adds_up(was.ledger, @ledger, result) }
+  claim if succeeds and action is :deposit(yen) {
+    @ledger.unmet() == max(was.ledger.unmet() - yen, 0)
+  }
+
+  claim if action is :buy(_) and was.standing(today, policy).is_restricted() { fails }
+  claim if action is :buy(_) | :withdraw(_) | :release(_) and was.ledger.unmet() > 0 { fails }
+  claim if succeeds {
+    taken_off = was.portfolio.value(prices, policy).shortfall(policy.restore_ratio)
+      - @portfolio.value(prices, policy).shortfall(policy.restore_ratio)
+    result.sum(credit => credit.yen) == min(max(taken_off, 0), was.ledger.unmet())
+  }
+
+  if action is :buy(_) and @standing(today, policy).is_restricted() { fail Refusal.restricted }
+  if not action.meets_calls() and @ledger.owed() > 0 { fail Refusal.call_is_open }
+
+  next = @portfolio.after(action)
+  before = @portfolio.value(prices, policy)
+  after = next.value(prices, policy)
+  if not action.meets_calls() and after.is_below(policy.initial_ratio) {
+    fail Refusal.below_initial_ratio
+  }
+
+  // Otherwise shares that have fallen since the close would seem to pay for themselves.
+  if action is :buy(trade)
+      and next.value_at_trade(trade, prices, policy).is_below(policy.initial_ratio) {
+    fail Refusal.below_initial_ratio
+  }
+
+  relief = before.shortfall(policy.restore_ratio) - after.shortfall(policy.restore_ratio)
+  @portfolio = next
+  @ledger.credit(max(relief, 0), today)
+}
+
+// The credits come to exactly what the calls have gained, and to what's no longer owed.
+pub spec fn adds_up(before: Ledger, after: Ledger, credits: [Credit]) -> Bool {
+  total = credits.sum(credit => credit.yen)
+  after.credited() == before.credited() + total and after.unmet() == before.unmet() - total
+}

@@ -1,0 +1,105 @@
+import ./money { Price }
+import ./samples { auto_at, january, lot, sample_policy, trade }
+
+const forgiving = Policy { ..sample_policy, recovery_cancels_calls: true }
+
+fn Account.close_at(edit self, day: Int, price: Price, policy: Policy = sample_policy) {
+  deadlines = policy.deadlines(january(day)) else panic("2027 is in the calendar")
+  _ = @close(@portfolio.value(auto_at(price), policy), january(day), deadlines, policy)
+}
+
+// Returns the amounts that were credited.
+fn Account.act_at(edit self, day: Int, last_close: Price, action: Action) -> List<Int> {
+  @act(action, january(day), auto_at(last_close), sample_policy).map(credit => Int(credit.yen))
+}
+
+// 1,000 shares at 1,000 yen, with a loan of 600,000.
+fn invested() -> Account {
+  var account = Account()
+  _ = account.act_at(4, 1000, :deposit(400_000))
+  _ = account.act_at(4, 1000, :buy(trade("AUTO", 1000, 1000)))
+  account
+}
+
+// Owes 75,000 yen by the 7th, and 35,000 by the 8th.
+fn called_twice() -> Account {
+  var account = invested()
+  account.close_at(4, 750)
+  account.close_at(5, 700)
+  account
+}
+
+test "a call opens only below the maintenance ratio, and asks for the restore ratio" {
+  var account = invested()
+  account.close_at(4, 800)
+  expect account.ledger.calls.is_empty()
+  account.close_at(5, 799.999)
+  expect account.ledger.owed() == 40_001
+}
+
+test "a price that falls, recovers and falls back is called for once" {
+  var account = called_twice()
+  for price in [700, 1000, 700] { account.close_at(6, Price.units(price * 10_000)) }
+  expect account.ledger.calls.map(call => call.owed()) == [75_000, 35_000]
+}
+
+test "a full recovery cancels the calls if the policy says so, and a partial one doesn't" {
+  var account = called_twice()
+  account.close_at(6, 857, forgiving)
+  expect account.ledger.owed() == 110_000
+  account.close_at(7, 857.143, forgiving)
+  expect account.ledger.calls.all(call => call.status == :canceled(january(7)))
+}
+
+test "a call below the urgent ratio is due sooner" {
+  var account = called_twice()
+  account.close_at(5, 650)
+  expect account.ledger.calls.map(call => call.deadline.due.day) == [7, 8, 6]
+}
+
+test "each way to meet a call is credited with what it takes off the shortfall" {
+  var account = called_twice()
+  expect account.act_at(6, 700, :deposit(10_000)) == [10_000]
+  expect account.act_at(6, 700, :pledge(lot("BANK", 100))) == [40_000]
+  expect account.act_at(6, 700, :sell_pledged(trade("BANK", 100, 500))) == [10_000]
+  expect account.act_at(6, 700, :sell(trade("AUTO", 100, 700))) == [15_000, 6000]
+  expect account.act_at(6, 700, :sell(trade("AUTO", 100, 690))) == [20_000]
+  account.close_at(6, 700)
+  expect account.ledger.calls.map(call => call.owed()) == [0, 9000]
+}
+
+test "a sale at a ruinous price earns no credit, and only the new loss is called" {
+  var account = called_twice()
+  expect account.act_at(6, 700, :sell(trade("AUTO", 1000, 400))).is_empty()
+  account.close_at(6, 400)
+  expect account.ledger.calls.map(call => call.owed()) == [75_000, 35_000, 90_000]
+}
+
+test "nothing can be bought or taken out during a call, so it can't be met by a round trip" {
+  var account = called_twice()
+  _ = account.act_at(6, 2000, :pledge(lot("BANK", 1)))
+  action =
+    each(Action.withdraw(1), Action.release(lot("BANK", 1)), Action.buy(trade("AUTO", 1, 2000)))
+  expect account.act_at(6, 2000, action) fails :call_is_open
+}
+
+test "a restricted client can sell and withdraw, but can't buy until the restriction ends" {
+  var account = called_twice()
+  _ = account.act_at(11, 700, :deposit(1_000_000))
+  expect account.act_at(15, 700, :buy(trade("AUTO", 1, 700))) fails :restricted
+  _ = account.act_at(15, 700, :sell(trade("AUTO", 1, 700)))
+  _ = account.act_at(15, 700, :withdraw(1))
+  _ = account.act_at(16, 700, :buy(trade("AUTO", 1, 700)))
+}
+
+test "a purchase or a withdrawal has to leave the initial ratio" {
+  var account = invested()
+  expect account.act_at(4, 1000, :withdraw(1)) fails :below_initial_ratio
+  expect account.act_at(4, 1000, :buy(trade("AUTO", 1, 1000))) fails :below_initial_ratio
+  expect account == invested()
+}
+
+test "shares that have fallen since the close don't pay for themselves" {
+  var account = Account()
+  expect account.act_at(4, 1000, :buy(trade("AUTO", 1000, 500))) fails :below_initial_ratio
+}
