@@ -52,7 +52,7 @@ pub spec fn follows_close(before: Ledger, after: Ledger, value: Valuation, polic
   }
 }
 
-pub spec fn keeps_every_call(before: Ledger, after: Ledger) -> Bool {
+spec fn keeps_every_call(before: Ledger, after: Ledger) -> Bool {
   before.calls.size <= after.calls.size and after.calls[..before.calls.size] == before.calls
 }
 

@@ -1,0 +1,119 @@
+// The library's entry point: every client's account, under one policy and one set of prices.
+// It reads no clock and no files, so the caller says what day it is.
+import time { Date }
+import ./account { Account, Change, adds_up, follows_close }
+import ./actions { Action }
+import ./calls { Credit, is_oldest_first }
+import ./policy { Policy }
+import ./portfolio { Prices, Valuation }
+
+pub type Book {
+  pub readonly policy: Policy,
+  pub readonly today: Date,
+  pub readonly prices: Prices = Map(),
+  pub readonly accounts: Map<Text, Account> = Map(),
+}
+  claim every method { @today >= old @today }
+
+// What a close did to one client's calls.
+pub data Notice { client: Text, change: Change }
+
+pub type Problem = date_is_before(Date) | calendar_ends | account_too_large(Text)
+
+Problem is Shown {
+  fn text(self) -> Text {
+    match self {
+      :date_is_before(today) => "the date is before {today}"
+      :calendar_ends => "a deadline would be after the year 9999"
+      :account_too_large(client) => "the account of {client} would be worth over 10^18 yen"
+    }
+  }
+}
+
+pub fn Book.new(take policy: Policy, today: Date) -> Book { Book { policy, today } }
+
+// Moves to a later day. Calls become overdue by this alone.
+pub fn Book.advance_to(edit self, date: Date) {
+  claim fails == (date < old @today)
+  claim identical(self, Book { ..old self, today: if fails { old @today } else { date } })
+
+  if date < @today { fail Problem.date_is_before(@today) }
+  @today = date
+}
+
+// Takes today's closing prices, and reviews every account. A security that's left out keeps its
+// last price.
+pub fn Book.close(edit self, closing: Prices) -> List<Notice> {
+  claim if fails { identical(self, old self) }
+  claim if succeeds {
+    every client, was in old @accounts {
+      @accounts.get(client) is some(now)
+        and was.portfolio.value(@prices, @policy) returns value
+        and follows_close(was.ledger, now.ledger, value, @policy)
+    }
+  }
+
+  deadlines = @policy.deadlines(@today) else fail Problem.calendar_ends
+  var prices = @prices
+  for symbol, price in closing { prices[symbol] = price }
+
+  // Every account is valued before any is changed, so that a failure changes nothing.
+  valuations = value_accounts(@accounts, prices, @policy)
+  @prices = prices
+  spec before = @accounts
+
+  var notices = List<Notice>()
+  for at, valuation in valuations {
+    invariant @accounts.size == before.size
+    invariant every i in 0..before.size { @accounts.key_at(i) == before.key_at(i) }
+    invariant every i in at..before.size {
+      @accounts.value_at(i).ledger == before.value_at(i).ledger
+    }
+
+    invariant every i in 0..at {
+      follows_close(before.value_at(i).ledger, @accounts.value_at(i).ledger, valuations[i], @policy)
+    }
+
+    change = @accounts.value_at(at).close(valuation, @today, deadlines, @policy) else continue
+    notices.push(Notice { client: @accounts.key_at(at), change })
+  }
+
+  notices
+}
+
+fn value_accounts(accounts: Map<Text, Account>, prices: Prices, policy: Policy) -> List<Valuation> {
+  claim if succeeds {
+    result.size == accounts.size and every at, value in result {
+      accounts.value_at(at).portfolio.value(prices, policy) returns found and found == value
+    }
+  }
+
+  accounts.map((client, account) => account.portfolio.value(prices, policy) catch refusal {
+    if refusal is :too_large { fail Problem.account_too_large(client) }
+    panic("an account only takes securities that can be valued")
+  })
+}
+
+// Takes a client's action today, and returns what it credited to each call. A client's first action
+// opens their account. Fails with a Refusal, and then changes nothing.
+pub fn Book.act(edit self, client: Str, action: Action) -> List<Credit> {
+  claim if fails { identical(self, old self) }
+  claim every other: Text {
+    other == client or identical(@accounts.get(other), (old @accounts).get(other))
+  }
+
+  claim if succeeds and (old @accounts).get(client) is some(was) {
+    @accounts.get(client) is some(now)
+      and adds_up(was.ledger, now.ledger, result)
+      and is_oldest_first(was.ledger.calls, now.ledger.calls)
+  }
+
+  if edit @accounts.get(client) is some(account) {
+    return account.act(action, @today, @prices, @policy)
+  }
+
+  var opened = Account()
+  credits = opened.act(action, @today, @prices, @policy)
+  @accounts[client] = opened
+  credits
+}
