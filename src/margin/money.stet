@@ -35,3 +35,9 @@ pub fn portion(value: Yen, ratio: Ratio) -> Yen {
 
   Int((i128(value) * ratio.units + units_in_one - 1) / units_in_one)
 }
+
+// The fewest shares that are worth `yen` after a discount, or none if no number of them is.
+pub fn shares_worth(yen: Yen, price: Price, discount: Ratio) -> Shares? {
+  value = try Yen.of(try yen.mul_div(units_in_one, units_in_one - discount.units, :ceiling))
+  Shares.of(try value.mul_div(units_in_one, price.units, :ceiling))
+}

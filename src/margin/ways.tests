@@ -1,0 +1,45 @@
+import ./samples { auto_at, lot, sample_policy, trade }
+
+const sample = Portfolio {
+  cash: -600_000,
+  positions: Map.of_pairs([("AUTO", 1000)]),
+  pledged: Map.of_pairs([("BANK", 100)]),
+}
+
+fn ways_at(price: Price, needed: PositiveYen) -> List<Way> {
+  prices = auto_at(price)
+  ways_to_meet(needed, sample, sample.value(prices, sample_policy), prices, sample_policy)
+}
+
+test "each way takes just enough shares" {
+  expect ways_at(700, 8400) == [
+    [:deposit(8400)],
+    [:pledge(lot("BANK", 21))],
+    [:sell(trade("AUTO", 40, 700))],
+    [:sell_pledged(trade("BANK", 84, 500))],
+  ]
+  expect ways_at(700, 8401) == [
+    [:deposit(8401)],
+    [:pledge(lot("BANK", 22))],
+    [:sell(trade("AUTO", 41, 700))],
+    [:sell_pledged(trade("BANK", 85, 500))],
+  ]
+}
+
+test "a holding that's too small is sold whole, with a deposit for the rest" {
+  expect ways_at(700, 210_001)[2..] == [
+    [:sell(trade("AUTO", 1000, 700)), :deposit(1)],
+    [:sell_pledged(trade("BANK", 100, 500)), :deposit(200_001)],
+  ]
+}
+
+test "a worthless holding isn't offered for sale" {
+  expect not ways_at(0, 100).any(way => way[0] is :sell(_))
+}
+
+test "a security with no value as collateral isn't offered as a pledge" {
+  no_value = Policy { ..sample_policy, collateral_discounts: Map.of_pairs([("BANK", 1)]) }
+  expect pledge_to_meet(1, "BANK", sample, auto_at(700), no_value) is none
+  expect pledge_to_meet(1, "BANK", sample, Map.of_pairs([("BANK", 0)]), sample_policy) is none
+  expect pledge_to_meet(1, "AUTO", sample, auto_at(700), sample_policy) is none
+}
