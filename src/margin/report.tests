@@ -1,0 +1,35 @@
+import ./samples { auto_at, january, sample_policy, trade }
+
+// Ann owes 75,000 yen by the 7th, and an urgent 70,000 by the 6th.
+fn called_twice() -> Book {
+  var book = Book(sample_policy, january(4))
+  _ = book.close(auto_at(1000))
+  _ = book.act("ben", :deposit(1))
+  _ = book.act("ann", :deposit(400_000))
+  _ = book.act("ann", :buy(trade("AUTO", 1000, 1000)))
+  _ = book.close(auto_at(750))
+  book.advance_to(january(5))
+  _ = book.close(auto_at(650))
+  book
+}
+
+test "every client has a statement, in order of name" {
+  book = called_twice()
+  expect statements(book).map(found => (found.client, found.open_calls.size))
+    == [("ann", 2), ("ben", 0)]
+  expect statement(book, "ben") == statements(book)[1]
+  expect statement(book, "cho") is none
+}
+
+test "meeting a newer call takes meeting the older one too" {
+  expect statements(called_twice())[0].open_calls.map(open => open.ways[0])
+    == [[:deposit(75_000)], [:deposit(145_000)]]
+}
+
+test "each call reaches forced selling on its own date, with no close needed" {
+  var book = called_twice()
+  for (day, older, newer) in [(6, false, false), (7, false, true), (8, true, true)] {
+    book.advance_to(january(day))
+    expect statements(book)[0].open_calls.map(open => open.may_force_sale) == [older, newer]
+  }
+}
