@@ -1,0 +1,182 @@
+// Runs long random histories through a book, and checks it after every step.
+import random
+import ./actions { Action }
+import ./book { Book }
+import ./model { Debt, Model }
+import ./money { Price, Ratio }
+import ./policy { Policy, RestrictionRule, UrgentRule }
+import ./portfolio { Prices }
+import ./report { Statement, statement }
+import ./samples { january, lot, trade }
+import ./ways { Way }
+
+const clients: [Str; 2] = ["ann", "ben"]
+const symbols: [Str; 3] = ["AUTO", "BANK", "CHIP"]
+
+fn random_policy(edit rng: random.Rng) -> Policy {
+  maintenance = 1500 + rng.below(1500)
+  restore = maintenance + rng.below(3) * 333
+  Policy {
+    maintenance_ratio: Ratio.units(maintenance),
+    restore_ratio: Ratio.units(restore),
+    initial_ratio: Ratio.units(restore + rng.below(2) * 250),
+    collateral_discounts: Map.of_pairs([("AUTO", Ratio.units(rng.below(5000))), ("BANK", 0.2)]),
+    days_to_meet: 1 + rng.below(4),
+    urgent: UrgentRule { below_ratio: 0.12, days_to_meet: 1 + rng.below(2) },
+    days_to_forced_selling: 1 + rng.below(2),
+    holidays: Set.of([january(11), january(19)]),
+    recovery_cancels_calls: rng.below(2) == 0,
+    restriction: RestrictionRule {
+      late_calls: 1 + rng.below(3),
+      within_days: 1 + rng.below(12),
+      lasts_days: 1 + rng.below(20),
+    },
+  }
+}
+
+fn moved(price: Price, edit rng: random.Rng) -> Price {
+  Price.units(price.units * (84 + rng.below(31)) / 100)
+}
+
+fn random_action(prices: Prices, edit rng: random.Rng) -> Action {
+  symbol = symbols[rng.below(symbols.size)]
+  price = if rng.below(4) == 0 { moved(prices[symbol], edit rng) } else { prices[symbol] }
+  match rng.below(12) {
+    0 => :deposit(1 + rng.below(3000))
+    1 | 2 => :withdraw(1 + rng.below(3000))
+    3 => :pledge(lot(symbol, 1 + rng.below(20)))
+    4 => :release(lot(symbol, 1 + rng.below(10)))
+    5 => :sell(trade(symbol, 1 + rng.below(40), price))
+    6 => :sell_pledged(trade(symbol, 1 + rng.below(10), price))
+    else => :buy(trade(symbol, 1 + rng.below(40), price))
+  }
+}
+
+// Takes the same steps in a book and in a model of each client, and calls `inspect` after each.
+fn run_history(seed: Int, inspect: fn(Book, Statement, Model)) {
+  var rng = random.new(seed)
+  var book = Book(random_policy(edit rng), january(4))
+  var models = clients.map(_ => Model { policy: book.policy, today: book.today })
+  var prices: Prices = Map.of_pairs([("AUTO", 300), ("BANK", 152.3), ("CHIP", 710)])
+  for step in 0..300 {
+    roll = rng.below(7)
+    if step == 0 or roll == 0 {
+      for _, edit price in prices { price = moved(price, edit rng) }
+      close_both(edit book, edit models, prices)
+    } else if roll == 1 {
+      for _ in 0..=rng.below(2) {
+        for edit model in models { model.next_day() }
+      }
+
+      book.advance_to(models[0].today)
+    } else {
+      who = rng.below(clients.size)
+      act_in_both(edit book, clients[who], edit models[who], random_action(prices, edit rng))
+    }
+
+    for who, client in clients {
+      inspect(book, statement(book, client) else continue, models[who])
+    }
+  }
+}
+
+fn close_both(edit book: Book, edit models: List<Model>, prices: Prices) {
+  _ = book.close(prices)
+  for edit model in models {
+    for symbol, price in prices { model.prices[symbol] = price.units }
+    model.close()
+  }
+}
+
+fn act_in_both(edit book: Book, client: Str, edit model: Model, action: Action) {
+  expected = model.act(action) catch refusal {
+    _ = book.act(client, action) catch found {
+      expect found == refusal
+      return
+    }
+
+    panic("the book took an action that the model refused")
+  }
+
+  expect book.act(client, action).map(credit => Int(credit.yen)) == expected
+}
+
+test "a book agrees with the model" {
+  run_history(each(0..100), (book, found, model) => {
+    expect found.valuation.cash == model.cash
+    expect found.standing.is_restricted() == model.is_restricted()
+    expect found.standing.recent_late_calls == model.recent_late_calls()
+    expect found.open_calls.size == model.debts.size
+    for at, open in found.open_calls {
+      Debt { owed, due, forced_selling_from } = model.debts[at]
+      expect open.call.owed() == owed and open.call.deadline.due == due
+      expect open.call.deadline.forced_selling_from == forced_selling_from
+      expect open.is_overdue == (book.today > due)
+      expect open.may_force_sale == (book.today >= forced_selling_from)
+    }
+  })
+}
+
+fn after_following(take book: Book, client: Str, way: Way) -> Book {
+  for action in way { _ = book.act(client, action) }
+  book
+}
+
+// The same way, with one yen or one share less in its last action.
+fn just_short(take way: Way) -> Way {
+  match way.pop() {
+    some(:deposit(yen)) if yen > 1 => way.push(:deposit(yen - 1))
+    some(:pledge(all)) if all.shares > 1 => way.push(:pledge(lot(all.symbol, all.shares - 1)))
+    some(:sell(all)) if all.shares > 1 =>
+      way.push(:sell(trade(all.symbol, all.shares - 1, all.price)))
+    some(:sell_pledged(all)) if all.shares > 1 =>
+      way.push(:sell_pledged(trade(all.symbol, all.shares - 1, all.price)))
+    else => {}
+  }
+
+  way
+}
+
+test "each reported way meets its call, with nothing to spare and no second demand" {
+  run_history(each(0..30), (book, found, _) => {
+    is_fully_called = calls_nothing_more(book, found.client)
+    for open in found.open_calls {
+      at = open.call.number - 1
+      for way in open.ways {
+        done = after_following(book, found.client, way)
+        expect done.accounts[found.client].ledger.calls[at].status == :met(book.today)
+        if is_fully_called { expect calls_nothing_more(done, found.client) }
+
+        short = after_following(book, found.client, just_short(way))
+        expect short.accounts[found.client].ledger.calls[at].status == :open
+      }
+    }
+  })
+}
+
+// Whether a close at unchanged prices would open no call for the client.
+fn calls_nothing_more(take book: Book, client: Str) -> Bool {
+  not book.close(Map()).any(notice => notice.client == client and notice.change is :opened(_))
+}
+
+test "the histories reach the cases that matter" {
+  var reached = Set<Text>()
+  for seed in 0..30 {
+    run_history(seed, (book, found, _) => {
+      open = found.open_calls
+      calls = book.accounts[found.client].ledger.calls
+      for (name, is_reached) in [
+        ("three open calls", open.size >= 3),
+        ("a newer call due sooner", not open.map(one => one.call.deadline.due).is_sorted()),
+        ("a partly met call", open.any(one => one.call.credited > 0)),
+        ("forced selling", open.any(one => one.may_force_sale)),
+        ("a canceled call", calls.any(call => call.status is :canceled(_))),
+        ("a restriction with no call open", open.is_empty() and found.standing.is_restricted()),
+      ] {
+        if is_reached { reached.add(name) }
+      }
+    })
+  }
+
+  expect reached.size == 6
+}

@@ -1,0 +1,129 @@
+// A slow, plain model of one account, which calls none of the library's functions. Where the
+// library works lateness out from a call's history, this counts it as each day begins.
+import time { Date }
+import ./actions { Action, Refusal }
+import ./policy { Policy }
+
+pub data Debt { owed: Int, due: Date, forced_selling_from: Date }
+
+pub data Model {
+  policy: Policy,
+  today: Date,
+  prices: Map<Text, Int> = Map(),  // In ten-thousandths of a yen.
+  cash: Int = 0,
+  positions: Map<Text, Int> = Map(),
+  pledged: Map<Text, Int> = Map(),
+  debts: List<Debt> = [],
+  missed: List<Date> = [],
+  restricted_days_left: Int = 0,
+}
+
+fn tomorrow(date: Date) -> Date { Date.from_day_number(date.day_number() + 1) }
+
+fn Model.business_day(self, after: Date, count: Int) -> Date {
+  if count == 0 { return after }
+  next = tomorrow(after)
+  is_closed = next.weekday() > 5 or @policy.holidays.has(next)
+  @business_day(next, if is_closed { count } else { count - 1 })
+}
+
+fn Model.missing(self, ratio: Int) -> Int {
+  var held = 0, pledged = 0
+  for symbol, shares in @positions { held += shares * @prices[symbol] / 10_000 }
+  for symbol, shares in @pledged {
+    kept = 10_000 - @policy.collateral_discounts[symbol].units
+    pledged += shares * @prices[symbol] / 10_000 * kept / 10_000
+  }
+
+  (held * ratio).ceil_div(10_000) - (@cash + held + pledged)
+}
+
+pub fn Model.is_restricted(self) -> Bool {
+  @restricted_days_left > 0 or @debts.any(debt => debt.due < @today)
+}
+
+pub fn Model.recent_late_calls(self) -> Int {
+  @missed.count(due => due.day_number() + @policy.restriction.within_days > @today.day_number())
+}
+
+pub fn Model.next_day(edit self) {
+  @restricted_days_left -= 1
+  for _ in 0..@debts.count(debt => debt.due == @today) {
+    @missed.push(@today)
+    if @recent_late_calls() >= @policy.restriction.late_calls {
+      @restricted_days_left = @policy.restriction.lasts_days
+    }
+  }
+
+  @today = tomorrow(@today)
+}
+
+pub fn Model.close(edit self) {
+  shortfall = @missing(@policy.restore_ratio.units)
+  if shortfall <= 0 and @policy.recovery_cancels_calls { @debts.clear() }
+  owed = shortfall - @debts.sum(debt => debt.owed)
+  if @missing(@policy.maintenance_ratio.units) <= 0 or owed <= 0 { return }
+
+  var days: Int = @policy.days_to_meet
+  if @policy.urgent is some(rule) and @missing(rule.below_ratio.units) > 0 {
+    days = min(days, rule.days_to_meet)
+  }
+
+  @debts.push(Debt {
+    owed,
+    due: @business_day(@today, days),
+    forced_selling_from: @business_day(@today, days + @policy.days_to_forced_selling),
+  })
+}
+
+// Returns what each call was credited with.
+pub fn Model.act(edit self, action: Action) -> List<Int> {
+  var next = self
+  next.settle(action)
+  if @refusal(action, next) is some(refusal) { fail refusal }
+
+  var credits = List<Int>()
+  var left = @missing(@policy.restore_ratio.units) - next.missing(@policy.restore_ratio.units)
+  while left > 0 and next.debts.size > 0 {
+    paid = min(left, next.debts[0].owed)
+    credits.push(paid)
+    left -= paid
+    next.debts[0].owed -= paid
+    next.debts.retain(debt => debt.owed > 0)
+  }
+
+  self = next
+  credits
+}
+
+fn Model.refusal(self, action: Action, take next: Model) -> Refusal? {
+  adds_risk = action is :buy(_) | :withdraw(_) | :release(_)
+  if action is :buy(_) and @is_restricted() { return :restricted }
+  if adds_risk and @debts.size > 0 { return :call_is_open }
+  if (next.positions.values() + next.pledged.values()).any(n => n < 0) { return :too_few_shares }
+  if action is :pledge(lot) and not @policy.collateral_discounts.has(lot.symbol) {
+    return :not_collateral
+  }
+
+  if adds_risk and next.missing(@policy.initial_ratio.units) > 0 { return :below_initial_ratio }
+  :buy(trade) = action else return none
+  next.prices[trade.symbol] = trade.price.units
+  if next.missing(@policy.initial_ratio.units) > 0 { :below_initial_ratio } else { none }
+}
+
+fn Model.settle(edit self, action: Action) {
+  match action {
+    :deposit(yen) => @cash += yen
+    :withdraw(yen) => @cash -= yen
+    :pledge(lot) => @pledged.get_or_insert(lot.symbol, 0) += lot.shares
+    :release(lot) => @pledged.get_or_insert(lot.symbol, 0) -= lot.shares
+    :buy(trade) => @positions.get_or_insert(trade.symbol, 0) += trade.shares
+    :sell(trade) => @positions.get_or_insert(trade.symbol, 0) -= trade.shares
+    :sell_pledged(trade) => @pledged.get_or_insert(trade.symbol, 0) -= trade.shares
+  }
+
+  if action is :buy(trade) { @cash -= trade.shares * trade.price.units / 10_000 }
+  if action is :sell(trade) | :sell_pledged(trade) {
+    @cash += trade.shares * trade.price.units / 10_000
+  }
+}
