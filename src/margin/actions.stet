@@ -1,4 +1,5 @@
 // What a client can do, and why it may be refused.
+import json { Json }
 import ./money { PositiveShares, PositiveYen, Price }
 
 pub data Lot { symbol: Text, shares: PositiveShares }
@@ -12,6 +13,8 @@ pub type Action =
   | buy(Trade)
   | sell(Trade)
   | sell_pledged(Trade)
+
+pub Action is Json
 
 // Deposits and sales count toward calls. Every other action adds to the firm's risk.
 pub fn Action.meets_calls(self) -> Bool {

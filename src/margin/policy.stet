@@ -1,4 +1,5 @@
 // The terms that the back office sets.
+import json { Json }
 import time { Date }
 import ./calendar { Days, Deadline }
 import ./money { Ratio }
@@ -19,6 +20,8 @@ pub data Policy {
   // Otherwise an account could be called as soon as it had bought, or had met a call.
   where maintenance_ratio <= restore_ratio <= initial_ratio,
     "must have maintenance_ratio <= restore_ratio <= initial_ratio"
+
+pub Policy is Json
 
 // A call that opens while the account is below this ratio gets no more than this many days.
 pub data UrgentRule { below_ratio: Ratio, days_to_meet: Days }

@@ -1,0 +1,29 @@
+import ./margin/samples { auto_at, january, trade }
+
+test "a line holds a close or an action" {
+  expect Entry.parse(`{"date":"2027-01-04","close":{"AUTO":152.3,"BANK":500}}`)
+    == Entry { date: january(4), event: :close(auto_at(152.3)) }
+  expect Entry.parse(`{"date":"2027-01-05","client":"ann","action":{"deposit":7}}`)
+    == Entry { date: january(5), event: :action("ann", :deposit(7)) }
+  sale =
+    `{"date":"2027-01-05","client":"ann","action":{"sell":{"symbol":"AUTO","shares":3,"price":9}}}`
+  expect Entry.parse(sale).event == :action("ann", :sell(trade("AUTO", 3, 9)))
+}
+
+test "a doubtful line is rejected" {
+  members = each(
+    `"client":"ann","action":{"deposit":0}`,
+    `"client":"ann","action":{"deposit":-5}`,
+    `"client":"ann","action":{"deposit":1.5}`,
+    `"client":"ann","action":{"deposit":1000000000000000001}`,
+    `"client":"ann","action":{"deposit":1,"withdraw":1}`,
+    `"client":"ann","action":{"deposit":1},"actoin":{"deposit":1}`,
+    `"client":"ann"`,
+    `"client":" ","action":{"deposit":1}`,
+    `"close":{"AUTO":-1}`,
+    `"close":{"AUTO":1.00001}`,
+    `"close":{"AUTO":1,"AUTO":2}`,
+    `"close":{},"client":"ann","action":{"deposit":1}`,
+  )
+  expect Entry.parse(`{"date":"2027-01-04",` + members + "}") fails json.Error { .. }
+}
