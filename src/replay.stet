@@ -1,0 +1,60 @@
+// Runs a journal through a book, and collects what the command will print.
+import printf { replace_control_chars }
+import time { Date }
+import ./journal { Entry }
+import ./margin/actions { Action }
+import ./margin/book { Book, Problem }
+import ./margin/policy { Policy }
+import ./margin/report { statements }
+import ./wording { action_text, change_lines, credit_text, statement_text }
+
+const first_date = Date { year: 0, month: 1, day: 1 }
+
+pub type Replay {
+  book: Book,
+  report_date: Date?,  // Entries after this are checked, but not applied.
+  latest_entry: Date? = none,
+  log: Text = "",
+  pub readonly has_refusals: Bool = false,
+}
+
+pub fn Replay.new(take policy: Policy, report_date: Date?) -> Replay {
+  Replay { book: Book(policy, first_date), report_date }
+}
+
+pub fn Replay.add(edit self, entry: Entry) {
+  if @latest_entry is some(latest) and entry.date < latest { fail Problem.date_is_before(latest) }
+  @latest_entry = entry.date
+  if @report_date is some(last) and entry.date > last { return }
+
+  @book.advance_to(entry.date)
+  match entry.event {
+    :close(prices) => for notice in @book.close(prices) {
+      for line in change_lines(notice.change) { @note(notice.client, line) }
+    }
+    :action(client, action) => @act(client, action)
+  }
+}
+
+// A refusal is a decision about one client, so the rest of the journal still runs.
+fn Replay.act(edit self, client: Str, action: Action) {
+  credits = @book.act(client, action) catch refusal {
+    @has_refusals = true
+    return @note(client, "REFUSED to {action_text(action)}: {refusal.message}")
+  }
+
+  if credits.is_empty() { return }
+  @note(client, "{action_text(action)}: {credits.map(credit_text).join(", ")}")
+}
+
+fn Replay.note(edit self, client: Str, message: Str) {
+  @log += "{@book.today} {replace_control_chars(client)}: {message}\n"
+}
+
+// What happened to the calls, and then every client's statement.
+pub fn Replay.finish(take self) -> Text {
+  date = @report_date else @latest_entry else return "The journal is empty.\n"
+  @book.advance_to(date) catch _ { panic("no entry after the report's date is applied") }
+  gap = if @log.is_empty() { "" } else { "\n" }
+  "{@log}{gap}Accounts on {date}\n{statements(@book).map(statement_text).join("")}"
+}
