@@ -39,18 +39,16 @@ fn read_and_replay(options: Options) -> Replay {
 
 fn main() -> u8 {
   options = cli.read<Options>("margin-calls") catch e { return cli.report(e) }
-  replay = read_and_replay(options) catch e {
+  var replay = read_and_replay(options) catch e {
     return match e {
       InvalidInput(invalid) => io.report(2, "margin-calls: {system.unquoted_line(invalid.message)}")
       io.Error(reason) => io.report(2, "margin-calls: {reason}")
     }
   }
 
-  exit_code: u8 = if replay.has_refusals { 1 } else { 0 }
-  output = replay.finish()
-  io.with_stdout(add => add(output)) catch e {
+  io.with_stdout(print => replay.print_report(print)) catch e {
     return io.report(3, "margin-calls: the output is incomplete: {e}")
   }
 
-  exit_code
+  if replay.has_refusals { 1 } else { 0 }
 }

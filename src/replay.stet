@@ -5,7 +5,7 @@ import ./journal { Entry }
 import ./margin/actions { Action }
 import ./margin/book { Book, Problem }
 import ./margin/policy { Policy }
-import ./margin/report { statements }
+import ./margin/report { each_statement }
 import ./wording { action_text, change_lines, credit_text, statement_text }
 
 const first_date = Date { year: 0, month: 1, day: 1 }
@@ -51,10 +51,12 @@ fn Replay.note(edit self, client: Str, message: Str) {
   @log += "{@book.today} {replace_control_chars(client)}: {message}\n"
 }
 
-// What happened to the calls, and then every client's statement.
-pub fn Replay.finish(take self) -> Text {
-  date = @report_date else @latest_entry else return "The journal is empty.\n"
+// Prints what happened to the calls, and then every client's statement.
+pub fn Replay.print_report<E>(edit self, print: fn([u8]) fails E) {
+  date = @report_date else @latest_entry else return print("The journal is empty.\n")
   @book.advance_to(date) catch _ { panic("no entry after the report's date is applied") }
-  gap = if @log.is_empty() { "" } else { "\n" }
-  "{@log}{gap}Accounts on {date}\n{statements(@book).map(statement_text).join("")}"
+  print(@log)
+  if not @log.is_empty() { print("\n") }
+  print("Accounts on {date}\n")
+  each_statement(@book, statement => print(statement_text(statement)))
 }

@@ -22,9 +22,12 @@ pub data OpenCall {
   ways: List<Way>,
 }
 
-// Every client's statement, in order of name.
-pub fn statements(book: Book) -> List<Statement> {
-  book.accounts.keys().sorted().map(client => describe(book, client, book.accounts[client]))
+// Passes on every client's statement, in order of name. They're made one at a time, since together
+// they can be far larger than the book.
+pub fn each_statement<E>(book: Book, visit: fn(Statement) fails E) {
+  for client in book.accounts.keys().sorted() {
+    visit(describe(book, client, book.accounts[client]))
+  }
 }
 
 pub fn statement(book: Book, client: Str) -> Statement? {

@@ -13,6 +13,12 @@ fn called_twice() -> Book {
   book
 }
 
+fn statements(book: Book) -> List<Statement> {
+  var all = List<Statement>()
+  each_statement(book, found => all.push(found))
+  all
+}
+
 test "every client has a statement, in order of name" {
   book = called_twice()
   expect statements(book).map(found => (found.client, found.open_calls.size))
