@@ -3,7 +3,7 @@
 import time { Date }
 import ./account { Account, Change, adds_up, follows_close }
 import ./actions { Action }
-import ./calls { Credit, is_oldest_first }
+import ./calls { Credit, cancels_nothing, is_oldest_first }
 import ./policy { Policy }
 import ./portfolio { Prices, Valuation }
 
@@ -106,6 +106,12 @@ pub fn Book.act(edit self, client: Str, action: Action) -> List<Credit> {
     @accounts.get(client) is some(now)
       and adds_up(was.ledger, now.ledger, result)
       and is_oldest_first(was.ledger.calls, now.ledger.calls)
+      and cancels_nothing(was.ledger, now.ledger)
+      and if action is :deposit(yen) { now.ledger.unmet() == max(was.ledger.unmet() - yen, 0) }
+  }
+
+  claim if action is :buy(_) and (old @accounts).get(client) is some(was) {
+    if was.standing(@today, @policy).is_restricted() { fails }
   }
 
   if edit @accounts.get(client) is some(account) {
