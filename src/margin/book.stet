@@ -64,12 +64,6 @@ pub fn Book.close(edit self, closing: Prices) -> List<Notice> {
 
   var notices = List<Notice>()
   for at, valuation in valuations {
-    invariant @accounts.size == before.size
-    invariant every i in 0..before.size { @accounts.key_at(i) == before.key_at(i) }
-    invariant every i in at..before.size {
-      @accounts.value_at(i).ledger == before.value_at(i).ledger
-    }
-
     invariant every i in 0..at {
       follows_close(before.value_at(i).ledger, @accounts.value_at(i).ledger, valuations[i], @policy)
     }

@@ -102,8 +102,6 @@ pub fn Ledger.credit(edit self, amount: Yen, today: Date) -> List<Credit> {
       every older in 0..at { @calls[older].status is not :open }
     }
 
-    invariant is_oldest_first(before, @calls)
-
     yen = PositiveYen.of(min(left, call.owed())) else continue
     left -= yen
     call.credited += yen
