@@ -13,7 +13,7 @@ pub type Book {
   pub readonly prices: Prices = Map(),
   pub readonly accounts: Map<Text, Account> = Map(),
 }
-  claim every method { @today >= old @today }
+  claim every method { @today >= old @today and identical(@policy, old @policy) }
 
 // What a close did to one client's calls.
 pub data Notice { client: Text, change: Change }
@@ -45,6 +45,10 @@ pub fn Book.advance_to(edit self, date: Date) {
 // last price.
 pub fn Book.close(edit self, closing: Prices) -> List<Notice> {
   claim if fails { identical(self, old self) }
+  claim if succeeds {
+    every symbol, price in closing { @prices.get(symbol) == price }
+  }
+
   claim if succeeds {
     every client, was in old @accounts {
       @accounts.get(client) is some(now)

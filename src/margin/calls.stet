@@ -15,6 +15,12 @@ pub data Call {
 } where credited <= demanded
 
 pub fn Call.owed(self) -> Yen {
+  claim if @status is :met(_) | :canceled(_) {
+    result == 0
+  } else {
+    @credited + result == @demanded
+  }
+
   if @status is :open { @demanded - @credited } else { 0 }
 }
 
