@@ -7,7 +7,8 @@ SPEC.md leaves these open. Each has the answer that the program gives today.
   unrealized gains counted. A firm that measures against contract value would get other amounts.
   There are no short positions, interest, fees or stock splits.
 - **What is a sale worth against a call?** What it takes off the shortfall, at the price that it
-  really fetched. That's much less than its proceeds, since the shares were collateral already.
+  really fetched. At the last closing price, that's the restore ratio's share of the proceeds. A
+  gain or a loss since that close is added in full, since it's now cash.
 - **How far must prices recover,** where the policy lets that cancel calls? All the way to the
   restore ratio, at a close. A partial recovery changes no call.
 - **Does the oldest call come first even if a newer one is due sooner?** Yes, and for sales too. So
@@ -24,3 +25,26 @@ SPEC.md leaves these open. Each has the answer that the program gives today.
 5. A client who meets every call on time is never restricted, and a restricted client can't buy.
 6. Forced selling never begins until a call's deadline has passed.
 7. A client who does what the report says has met the call.
+
+## Other rules
+- A call may be met until the end of its due date. From the next calendar day it's overdue, and it
+  counts as late even if it's then met or canceled.
+- A client is restricted while any call is overdue, as well as for repeated lateness. A restriction
+  stops purchases only.
+- While any call is open, purchases, withdrawals and releases are refused.
+- A purchase has to leave the initial ratio both at the last close and at its own price.
+- A withdrawal may borrow from the firm, as far as the initial ratio allows.
+- What's deposited beyond the open calls stays as collateral, and isn't credited to a later call.
+- A call can outlive the holdings. What selling everything doesn't credit is still owed.
+- The library never sells anything. The back office records a forced sale as an ordinary sale.
+- A security can't be bought or pledged until it has had a closing price, and keeps its last price
+  when a close leaves it out.
+- A close may come on any date, and more than once. A corrected price is treated as a price move.
+- Entries of one date apply in the order given.
+- The ways to meet a call assume the last closing prices, and count single shares, not board lots.
+- Pledges are suggested only for securities that the client already has. The library's
+  `ways.pledge_to_meet` answers for any other.
+- Prices and ratios have up to four decimal places. Each holding's value, its discounted value and
+  each trade's amount round down to a yen, and the required collateral rounds up.
+- An action is refused, and a close fails whole, if an amount would be above 10^18 yen.
+- Client names and symbols are compared exactly as they're written.
