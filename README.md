@@ -82,14 +82,13 @@ fn main() {
   that's less, and the calls fall by the same total. A cash deposit counts yen for yen.
 - A client whose calls were all on time isn't restricted, and one with an overdue call is. A
   restricted client can't buy.
-- Deadlines fall on business days after the call opens, and a statement never allows forced selling
-  until the due date has passed.
+- A statement never allows forced selling until the call's due date has passed.
 - A refused action or a failed close changes nothing, and an action changes no other client's account.
 
 ## What's only tested
 
 Adding up a portfolio's value and settling trades, which the shortfall above comes from; which
-actions are accepted; the exact dates of deadlines; and restrictions for repeated lateness. These
+actions are accepted; which deadline a call gets; and restrictions for repeated lateness. These
 are compared with a plain model on random histories. In such histories, each reported way to meet
 a call is also followed, to see that it works and that one share or yen less doesn't. The command's
 input and output are tested by examples. Overflow is checked at run time.

@@ -4,7 +4,7 @@ import ./actions { Action, Refusal }
 import ./calls { Call, Credit, Ledger, cancels_nothing, is_oldest_first }
 import ./policy { Deadlines, Policy }
 import ./portfolio { Portfolio, Prices, Valuation }
-import ./restrictions { Standing }
+import ./restrictions { Standing, is_on_time }
 
 pub type Account { pub readonly portfolio: Portfolio, pub readonly ledger: Ledger }
 
@@ -14,6 +14,11 @@ pub type Change = opened(Call) | canceled(List<Call>)
 pub fn Account.new() -> Account { Account { portfolio: Portfolio {}, ledger: Ledger() } }
 
 pub fn Account.standing(self, today: Date, policy: Policy) -> Standing {
+  claim if every call in @ledger.calls { is_on_time(call, today) } { not result.is_restricted() }
+  claim every call in @ledger.calls {
+    if call.status is :open and call.deadline.due < today { result.is_restricted() }
+  }
+
   Standing.on(today, @ledger.calls, policy.restriction)
 }
 
