@@ -1,6 +1,6 @@
 // The ways to earn a given credit, at the last closing prices.
 import ./actions { Action, Lot, Trade }
-import ./money { PositiveShares, PositiveYen, Price, Shares, Yen, discounted, portion }
+import ./money { PositiveShares, PositiveYen, Price, Ratio, Shares, Yen, discounted, portion }
 import ./policy { Policy }
 import ./portfolio { Portfolio, Prices, Valuation }
 
@@ -24,18 +24,16 @@ internal fn ways_to_meet(
 
   for symbol in portfolio.positions.keys().sorted() {
     whole = Trade { symbol, shares: portfolio.positions[symbol], price: prices[symbol] }
-    sale = plan_sale(
-      needed,
-      whole,
-      shares => position_sale_credit(whole, shares, valuation, policy),
-    ) else continue
+    holding = Holding { whole, base: valuation.positions, ratio: policy.restore_ratio }
+    sale = plan_sale(needed, holding) else continue
     ways.push(with_deposit(:sell(sale.trade), sale.remainder))
   }
 
   for symbol in portfolio.pledged.keys().sorted() {
     whole = Trade { symbol, shares: portfolio.pledged[symbol], price: prices[symbol] }
-    sale =
-      plan_sale(needed, whole, shares => pledged_sale_credit(whole, shares, policy)) else continue
+    base = value_of(whole.shares, whole.price)
+    holding = Holding { whole, base, ratio: policy.collateral_discounts[symbol] }
+    sale = plan_sale(needed, holding) else continue
     ways.push(with_deposit(:sell_pledged(sale.trade), sale.remainder))
   }
 
@@ -61,34 +59,42 @@ pub fn pledge_to_meet(
 // `remainder` is what's still needed after the trade.
 data Sale { trade: Trade, remainder: Yen }
 
+// Shares that could be sold. They're part of a value, `base`, of which `ratio` is held against the
+// client: the restore ratio of all the positions, or the discount on one pledged security.
+data Holding { whole: Trade, base: Yen, ratio: Ratio }
+
 // Sells just enough of a holding, or else all of it. Returns none if that would earn no credit.
-fn plan_sale(needed: PositiveYen, whole: Trade, credit_for: fn(Shares) -> Int) -> Sale? {
-  most = credit_for(whole.shares)
+fn plan_sale(needed: PositiveYen, holding: Holding) -> Sale? {
+  whole = holding.whole
+  most = holding.credit(whole.shares)
   if most <= 0 { return none }
   if most < needed { return Sale { trade: whole, remainder: needed - most } }
 
+  // A sale's credit can fall as it grows, so this searches on what's freed, which can't.
   var too_few = 0, enough = whole.shares
   while enough - too_few > 1 {
     middle = too_few + (enough - too_few) / 2
-    if credit_for(middle) >= needed { enough = middle } else { too_few = middle }
+    if holding.freed(middle) >= needed { enough = middle } else { too_few = middle }
   }
+
+  // This takes under 10,000 steps, since a multiple of 10,000 shares loses nothing to rounding.
+  while holding.credit(enough) < needed { enough += 1 }
 
   Sale { trade: Trade { ..whole, shares: enough }, remainder: 0 }
 }
 
-// These two predict what `Account.act` will credit, without valuing every holding for each try.
-fn position_sale_credit(whole: Trade, sold: Shares, valuation: Valuation, policy: Policy) -> Int {
-  given_up = value_of(whole.shares, whole.price) - value_of(whole.shares - sold, whole.price)
-  freed = portion(valuation.positions, policy.restore_ratio)
-    - portion(valuation.positions - given_up, policy.restore_ratio)
-  value_of(sold, whole.price) - given_up + freed
+// Predicts what `Account.act` will credit, without valuing every holding for each try. It's what's
+// freed, or a yen less where the proceeds round down to less than the value that's given up.
+fn Holding.credit(self, sold: Shares) -> Int {
+  @freed(sold) + value_of(sold, @whole.price) - @given_up(sold)
 }
 
-fn pledged_sale_credit(whole: Trade, sold: Shares, policy: Policy) -> Int {
-  discount = policy.collateral_discounts[whole.symbol]
-  given_up = discounted(value_of(whole.shares, whole.price), discount)
-    - discounted(value_of(whole.shares - sold, whole.price), discount)
-  value_of(sold, whole.price) - given_up
+fn Holding.freed(self, sold: Shares) -> Int {
+  portion(@base, @ratio) - portion(@base - @given_up(sold), @ratio)
+}
+
+fn Holding.given_up(self, sold: Shares) -> Int {
+  value_of(@whole.shares, @whole.price) - value_of(@whole.shares - sold, @whole.price)
 }
 
 fn value_of(shares: Shares, price: Price) -> Yen {

@@ -43,3 +43,40 @@ test "a security with no value as collateral isn't offered as a pledge" {
   expect pledge_to_meet(1, "BANK", sample, Map.of_pairs([("BANK", 0)]), sample_policy) is none
   expect pledge_to_meet(1, "AUTO", sample, auto_at(700), sample_policy) is none
 }
+
+// 12 shares on margin and 12 pledged, at a price so low that the rounding matters.
+const penny_stock = Portfolio {
+  cash: -100,
+  positions: Map.of_pairs([("BANK", 12)]),
+  pledged: Map.of_pairs([("BANK", 12)]),
+}
+
+fn taken_off(action: Action, prices: Prices) -> Int {
+  ratio = sample_policy.restore_ratio
+  penny_stock.value(prices, sample_policy).shortfall(ratio)
+    - penny_stock.after(action).value(prices, sample_policy).shortfall(ratio)
+}
+
+test "no smaller sale than the reported one would do, at any price up to 3 yen" {
+  for hundredths in 1..=300 {
+    prices: Prices = Map.of_pairs([("BANK", Price.units(hundredths * 100))])
+    valuation = penny_stock.value(prices, sample_policy)
+    for needed in 1..=8 {
+      for way in ways_to_meet(needed, penny_stock, valuation, prices, sample_policy) {
+        [:sell(sale) | :sell_pledged(sale)] = way else continue
+        for shares in 1..=sale.shares {
+          tried = Trade { ..sale, shares }
+          action: Action = if way[0] is :sell(_) { :sell(tried) } else { :sell_pledged(tried) }
+          expect (taken_off(action, prices) >= needed) == (shares == sale.shares)
+        }
+      }
+    }
+  }
+}
+
+test "one share can meet a call that two wouldn't" {
+  portfolio = Portfolio { cash: -100, positions: Map.of_pairs([("AUTO", 11)]) }
+  valuation = portfolio.value(auto_at(1.3), sample_policy)
+  expect ways_to_meet(1, portfolio, valuation, auto_at(1.3), sample_policy)[1]
+    == [:sell(trade("AUTO", 1, 1.3))]
+}
