@@ -1,8 +1,10 @@
 // Runs long random histories through a book, and checks it after every step.
 import random
+import ./account { Change }
 import ./actions { Action }
 import ./book { Book }
-import ./model { Debt, Model }
+import ./calls { Call }
+import ./model { Debt, Model, News }
 import ./money { Price, Ratio }
 import ./policy { Policy, RestrictionRule, UrgentRule }
 import ./portfolio { Prices }
@@ -80,12 +82,31 @@ fn run_history(seed: Int, inspect: fn(Book, Statement, Model)) {
   }
 }
 
-fn close_both(edit book: Book, edit models: List<Model>, prices: Prices) {
-  _ = book.close(prices)
-  for edit model in models {
-    for symbol, price in prices { model.prices[symbol] = price.units }
-    model.close()
+fn debt_of(call: Call) -> Debt {
+  Debt {
+    number: call.number,
+    owed: call.owed(),
+    due: call.deadline.due,
+    forced_selling_from: call.deadline.forced_selling_from,
   }
+}
+
+fn news_of(change: Change) -> News {
+  match change {
+    :opened(call) => :opened(debt_of(call))
+    :canceled(calls) => :canceled(calls.map(debt_of))
+  }
+}
+
+fn close_both(edit book: Book, edit models: List<Model>, prices: Prices) {
+  var expected = List<(Text, News)>()
+  for who, edit model in models {
+    for symbol, price in prices { model.prices[symbol] = price.units }
+    if model.close() is some(news) { expected.push((clients[who], news)) }
+  }
+
+  notices = book.close(prices).sorted_by(notice => notice.client[..])
+  expect notices.map(notice => (notice.client, news_of(notice.change))) == expected
 }
 
 fn act_in_both(edit book: Book, client: Str, edit model: Model, action: Action) {
@@ -98,7 +119,7 @@ fn act_in_both(edit book: Book, client: Str, edit model: Model, action: Action) 
     panic("the book took an action that the model refused")
   }
 
-  expect book.act(client, action).map(credit => Int(credit.yen)) == expected
+  expect book.act(client, action) == expected
 }
 
 test "a book agrees with the model" {
@@ -106,13 +127,12 @@ test "a book agrees with the model" {
     expect found.valuation.cash == model.cash
     expect found.standing.is_restricted() == model.is_restricted()
     expect found.standing.recent_late_calls == model.recent_late_calls()
-    expect found.open_calls.size == model.debts.size
+    expect found.valuation.shortfall(0.5) == model.missing(5000)
+    expect book.accounts[found.client].ledger.calls.map(call => call.status) == model.statuses
+    expect found.open_calls.map(open => debt_of(open.call)) == model.debts
     for at, open in found.open_calls {
-      Debt { owed, due, forced_selling_from } = model.debts[at]
-      expect open.call.owed() == owed and open.call.deadline.due == due
-      expect open.call.deadline.forced_selling_from == forced_selling_from
-      expect open.is_overdue == (book.today > due)
-      expect open.may_force_sale == (book.today >= forced_selling_from)
+      expect open.is_overdue == (book.today > model.debts[at].due)
+      expect open.may_force_sale == (book.today >= model.debts[at].forced_selling_from)
     }
   })
 }

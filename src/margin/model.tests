@@ -2,9 +2,12 @@
 // library works lateness out from a call's history, this counts it as each day begins.
 import time { Date }
 import ./actions { Action, Refusal }
+import ./calls { Credit, Status }
 import ./policy { Policy }
 
-pub data Debt { owed: Int, due: Date, forced_selling_from: Date }
+pub data Debt { number: Int, owed: Int, due: Date, forced_selling_from: Date }
+
+pub type News = opened(Debt) | canceled(List<Debt>)
 
 pub data Model {
   policy: Policy,
@@ -14,6 +17,7 @@ pub data Model {
   positions: Map<Text, Int> = Map(),
   pledged: Map<Text, Int> = Map(),
   debts: List<Debt> = [],
+  statuses: List<Status> = [],  // Of every call that the client has had.
   missed: List<Date> = [],
   restricted_days_left: Int = 0,
 }
@@ -27,7 +31,7 @@ fn Model.business_day(self, after: Date, count: Int) -> Date {
   @business_day(next, if is_closed { count } else { count - 1 })
 }
 
-fn Model.missing(self, ratio: Int) -> Int {
+pub fn Model.missing(self, ratio: Int) -> Int {
   var held = 0, pledged = 0
   for symbol, shares in @positions { held += shares * @prices[symbol] / 10_000 }
   for symbol, shares in @pledged {
@@ -58,35 +62,45 @@ pub fn Model.next_day(edit self) {
   @today = tomorrow(@today)
 }
 
-pub fn Model.close(edit self) {
+pub fn Model.close(edit self) -> News? {
   shortfall = @missing(@policy.restore_ratio.units)
-  if shortfall <= 0 and @policy.recovery_cancels_calls { @debts.clear() }
+  if shortfall <= 0 and @policy.recovery_cancels_calls and @debts.size > 0 {
+    for debt in @debts { @statuses[debt.number - 1] = :canceled(@today) }
+    return :canceled(replace(edit @debts, []))
+  }
+
   owed = shortfall - @debts.sum(debt => debt.owed)
-  if @missing(@policy.maintenance_ratio.units) <= 0 or owed <= 0 { return }
+  if @missing(@policy.maintenance_ratio.units) <= 0 or owed <= 0 { return none }
 
   var days: Int = @policy.days_to_meet
   if @policy.urgent is some(rule) and @missing(rule.below_ratio.units) > 0 {
     days = min(days, rule.days_to_meet)
   }
 
-  @debts.push(Debt {
+  @statuses.push(:open)
+  debt = Debt {
+    number: @statuses.size,
     owed,
     due: @business_day(@today, days),
     forced_selling_from: @business_day(@today, days + @policy.days_to_forced_selling),
-  })
+  }
+
+  @debts.push(debt)
+  :opened(debt)
 }
 
-// Returns what each call was credited with.
-pub fn Model.act(edit self, action: Action) -> List<Int> {
+pub fn Model.act(edit self, action: Action) -> List<Credit> {
   var next = self
   next.settle(action)
   if @refusal(action, next) is some(refusal) { fail refusal }
 
-  var credits = List<Int>()
+  var credits = List<Credit>()
   var left = @missing(@policy.restore_ratio.units) - next.missing(@policy.restore_ratio.units)
   while left > 0 and next.debts.size > 0 {
-    paid = min(left, next.debts[0].owed)
-    credits.push(paid)
+    Debt { number, owed, .. } = next.debts[0]
+    paid = min(left, owed)
+    credits.push(Credit { call: number, yen: paid, still_owed: owed - paid })
+    if paid == owed { next.statuses[number - 1] = :met(@today) }
     left -= paid
     next.debts[0].owed -= paid
     next.debts.retain(debt => debt.owed > 0)
