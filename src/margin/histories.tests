@@ -15,16 +15,24 @@ import ./ways { Way }
 const clients: [Str; 2] = ["ann", "ben"]
 const symbols: [Str; 3] = ["AUTO", "BANK", "CHIP"]
 
+// Prices start at a few hundred yen, at a few yen, or below one. Cash amounts are to scale.
+table Market | divisor: Int {
+  ordinary   | 1
+  pennies    | 150
+  fractions  | 1000
+}
+
 fn random_policy(edit rng: random.Rng) -> Policy {
   maintenance = 1500 + rng.below(1500)
   restore = maintenance + rng.below(3) * 333
+  urgent = UrgentRule { below_ratio: 0.12, days_to_meet: 1 + rng.below(2) }
   Policy {
     maintenance_ratio: Ratio.units(maintenance),
     restore_ratio: Ratio.units(restore),
     initial_ratio: Ratio.units(restore + rng.below(2) * 250),
     collateral_discounts: Map.of_pairs([("AUTO", Ratio.units(rng.below(5000))), ("BANK", 0.2)]),
     days_to_meet: 1 + rng.below(4),
-    urgent: UrgentRule { below_ratio: 0.12, days_to_meet: 1 + rng.below(2) },
+    urgent: if rng.below(4) == 0 { none } else { urgent },
     days_to_forced_selling: 1 + rng.below(2),
     holidays: Set.of([january(11), january(19)]),
     recovery_cancels_calls: rng.below(2) == 0,
@@ -40,12 +48,12 @@ fn moved(price: Price, edit rng: random.Rng) -> Price {
   Price.units(price.units * (84 + rng.below(31)) / 100)
 }
 
-fn random_action(prices: Prices, edit rng: random.Rng) -> Action {
+fn random_action(market: Market, prices: Prices, edit rng: random.Rng) -> Action {
   symbol = symbols[rng.below(symbols.size)]
   price = if rng.below(4) == 0 { moved(prices[symbol], edit rng) } else { prices[symbol] }
   match rng.below(12) {
-    0 => :deposit(1 + rng.below(3000))
-    1 | 2 => :withdraw(1 + rng.below(3000))
+    0 => :deposit(1 + rng.below(3000 / market.divisor))
+    1 | 2 => :withdraw(1 + rng.below(3000 / market.divisor))
     3 => :pledge(lot(symbol, 1 + rng.below(20)))
     4 => :release(lot(symbol, 1 + rng.below(10)))
     5 => :sell(trade(symbol, 1 + rng.below(40), price))
@@ -55,16 +63,20 @@ fn random_action(prices: Prices, edit rng: random.Rng) -> Action {
 }
 
 // Takes the same steps in a book and in a model of each client, and calls `inspect` after each.
-fn run_history(seed: Int, inspect: fn(Book, Statement, Model)) {
+fn run_history(market: Market, seed: Int, inspect: fn(Book, Statement, Model)) {
   var rng = random.new(seed)
   var book = Book(random_policy(edit rng), january(4))
   var models = clients.map(_ => Model { policy: book.policy, today: book.today })
   var prices: Prices = Map.of_pairs([("AUTO", 300), ("BANK", 152.3), ("CHIP", 710)])
+  for _, edit price in prices { price = Price.units(price.units / market.divisor) }
+
   for step in 0..300 {
     roll = rng.below(7)
     if step == 0 or roll == 0 {
       for _, edit price in prices { price = moved(price, edit rng) }
-      close_both(edit book, edit models, prices)
+      var closing = copy prices
+      if step > 0 { closing.retain((_, _) => rng.below(5) > 0) }
+      close_both(edit book, edit models, closing)
     } else if roll == 1 {
       for _ in 0..=rng.below(2) {
         for edit model in models { model.next_day() }
@@ -73,7 +85,8 @@ fn run_history(seed: Int, inspect: fn(Book, Statement, Model)) {
       book.advance_to(models[0].today)
     } else {
       who = rng.below(clients.size)
-      act_in_both(edit book, clients[who], edit models[who], random_action(prices, edit rng))
+      action = random_action(market, prices, edit rng)
+      act_in_both(edit book, clients[who], edit models[who], action)
     }
 
     for who, client in clients {
@@ -123,7 +136,7 @@ fn act_in_both(edit book: Book, client: Str, edit model: Model, action: Action) 
 }
 
 test "a book agrees with the model" {
-  run_history(each(0..100), (book, found, model) => {
+  run_history(each(Market.all), each(0..100), (book, found, model) => {
     expect found.valuation.cash == model.cash
     expect found.standing.is_restricted() == model.is_restricted()
     expect found.standing.recent_late_calls == model.recent_late_calls()
@@ -158,7 +171,7 @@ fn just_short(take way: Way) -> Way {
 }
 
 test "each reported way meets its call, with nothing to spare and no second demand" {
-  run_history(each(0..30), (book, found, _) => {
+  run_history(each(Market.all), each(0..30), (book, found, _) => {
     is_fully_called = calls_nothing_more(book, found.client)
     for open in found.open_calls {
       at = open.call.number - 1
@@ -180,9 +193,10 @@ fn calls_nothing_more(take book: Book, client: Str) -> Bool {
 }
 
 test "the histories reach the cases that matter" {
+  market = each(Market.all)
   var reached = Set<Text>()
   for seed in 0..30 {
-    run_history(seed, (book, found, _) => {
+    run_history(market, seed, (book, found, _) => {
       open = found.open_calls
       calls = book.accounts[found.client].ledger.calls
       for (name, is_reached) in [
@@ -190,6 +204,7 @@ test "the histories reach the cases that matter" {
         ("a newer call due sooner", not open.map(one => one.call.deadline.due).is_sorted()),
         ("a partly met call", open.any(one => one.call.credited > 0)),
         ("forced selling", open.any(one => one.may_force_sale)),
+        ("a call with no urgent rule", open.size > 0 and book.policy.urgent is none),
         ("a canceled call", calls.any(call => call.status is :canceled(_))),
         ("a restriction with no call open", open.is_empty() and found.standing.is_restricted()),
       ] {
@@ -198,5 +213,5 @@ test "the histories reach the cases that matter" {
     })
   }
 
-  expect reached.size == 6
+  expect reached.size == 7
 }
