@@ -1,7 +1,7 @@
 // One client's account: what a close does to its calls, and what an action is worth against them.
 import time { Date }
 import ./actions { Action, Refusal }
-import ./calls { Call, Credit, Ledger, cancels_nothing, is_oldest_first }
+import ./calls { Call, Credit, Ledger, cancels_nothing, is_oldest_first, itemizes, shares_out }
 import ./policy { Deadlines, Policy }
 import ./portfolio { Portfolio, Prices, Valuation }
 import ./restrictions { Standing, is_on_time }
@@ -82,9 +82,7 @@ internal fn Account.act(
   claim if action is :buy(_) and was.standing(today, policy).is_restricted() { fails }
   claim if action is :buy(_) | :withdraw(_) | :release(_) and was.ledger.unmet() > 0 { fails }
   claim if succeeds {
-    taken_off = was.portfolio.value(prices, policy).shortfall(policy.restore_ratio)
-      - @portfolio.value(prices, policy).shortfall(policy.restore_ratio)
-    result.sum(credit => credit.yen) == min(max(taken_off, 0), was.ledger.unmet())
+    follows_action(was, self, action, result, today, prices, policy)
   }
 
   if action is :buy(_) and @standing(today, policy).is_restricted() { fail Refusal.restricted }
@@ -106,6 +104,28 @@ internal fn Account.act(
   relief = before.shortfall(policy.restore_ratio) - after.shortfall(policy.restore_ratio)
   @portfolio = next
   @ledger.credit(max(relief, 0), today)
+}
+
+// The action is settled, and what it took off the shortfall is shared out among the calls.
+pub spec fn follows_action(
+  was: Account,
+  now: Account,
+  action: Action,
+  credits: [Credit],
+  today: Date,
+  prices: Prices,
+  policy: Policy,
+) -> Bool {
+  was.portfolio.after(action) returns settled
+    and identical(now.portfolio, settled)
+    and was.portfolio.value(prices, policy) returns before
+    and now.portfolio.value(prices, policy) returns after
+    and {
+      taken_off = before.shortfall(policy.restore_ratio) - after.shortfall(policy.restore_ratio)
+      credits.sum(credit => credit.yen) == min(max(taken_off, 0), was.ledger.unmet())
+        and shares_out(was.ledger.calls, now.ledger.calls, taken_off, today)
+        and itemizes(credits, was.ledger.calls, now.ledger.calls)
+    }
 }
 
 // The credits come to exactly what the calls have gained, and to what's no longer owed.

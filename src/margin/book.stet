@@ -1,7 +1,7 @@
 // The library's entry point: every client's account, under one policy and one set of prices.
 // It reads no clock and no files, so the caller says what day it is.
 import time { Date }
-import ./account { Account, Change, adds_up, follows_close }
+import ./account { Account, Change, adds_up, follows_action, follows_close }
 import ./actions { Action }
 import ./calls { Credit, cancels_nothing, is_oldest_first }
 import ./policy { Policy }
@@ -106,6 +106,13 @@ pub fn Book.act(edit self, client: Str, action: Action) -> List<Credit> {
       and is_oldest_first(was.ledger.calls, now.ledger.calls)
       and cancels_nothing(was.ledger, now.ledger)
       and if action is :deposit(yen) { now.ledger.unmet() == max(was.ledger.unmet() - yen, 0) }
+  }
+
+  claim identical(self, Book { ..old self, accounts: @accounts })
+  claim if succeeds {
+    was = (old @accounts).get(client) else Account()
+    @accounts.get(client) is some(now)
+      and follows_action(was, now, action, result, @today, @prices, @policy)
   }
 
   claim if action is :buy(_) and (old @accounts).get(client) is some(was) {

@@ -40,11 +40,11 @@ pub type Ledger { pub readonly calls: List<Call> = [] }
   claim every method except [cancel_open] { cancels_nothing(old self, self) }
 
 spec fn is_later_state(was: Call, now: Call) -> Bool {
-  now.opened == was.opened
-    and now.deadline == was.deadline
-    and now.demanded == was.demanded
-    and now.credited >= was.credited
-    and (was.status is :open or now == was)
+  has_same_terms(was, now) and now.credited >= was.credited and (was.status is :open or now == was)
+}
+
+spec fn has_same_terms(was: Call, now: Call) -> Bool {
+  now.opened == was.opened and now.deadline == was.deadline and now.demanded == was.demanded
 }
 
 pub spec fn cancels_nothing(before: Ledger, after: Ledger) -> Bool {
@@ -60,6 +60,41 @@ pub spec fn is_oldest_first(before: [Call], after: [Call]) -> Bool {
       every older in 0..newer { after[older].status is not :open }
     }
   }
+}
+
+// Each call has got what it was owed, or else all that the older calls left of the amount. One that
+// this paid off is met today, and no other has changed its status.
+pub spec fn shares_out(before: [Call], after: [Call], amount: Int, today: Date) -> Bool {
+  before.size == after.size and every at, was in before {
+    has_gained(was, after[at], share_of(amount, before, at), today)
+  }
+}
+
+spec fn share_of(amount: Int, calls: [Call], at: Int) -> Int {
+  require 0 <= at < calls.size
+
+  min(calls[at].owed(), max(amount - calls[..at].sum(older => older.owed()), 0))
+}
+
+spec fn has_gained(was: Call, now: Call, yen: Int, today: Date) -> Bool {
+  has_same_terms(was, now)
+    and now.credited == was.credited + yen
+    and now.status == if 0 < yen and yen == was.owed() { :met(today) } else { was.status }
+}
+
+// There's one credit for each call that changed, oldest first, and it says what happened to it.
+pub spec fn itemizes(credits: [Credit], before: [Call], after: [Call]) -> Bool {
+  before.size == after.size
+    and every credit in credits {
+      at = credit.call - 1
+      0 <= at < after.size
+        and credit.yen == after[at].credited - before[at].credited
+        and credit.still_owed == after[at].owed()
+    }
+    and every at in 1..credits.size { credits[at - 1].call < credits[at].call }
+    and every at, call in after {
+      call == before[at] or any credit in credits { credit.call == at + 1 }
+    }
 }
 
 pub spec fn Ledger.unmet(self) -> Int { @calls.sum(call => call.owed()) }
@@ -97,6 +132,7 @@ pub fn Ledger.credit(edit self, amount: Yen, today: Date) -> List<Credit> {
   claim @unmet() == (old self).unmet() - result.sum(credit => credit.yen)
   claim @credited() == (old self).credited() + result.sum(credit => credit.yen)
   claim is_oldest_first(before, @calls)
+  claim shares_out(before, @calls, amount, today), itemizes(result, before, @calls)
 
   var credits = List<Credit>(), left = amount
   for at, edit call in @calls {
@@ -104,6 +140,11 @@ pub fn Ledger.credit(edit self, amount: Yen, today: Date) -> List<Credit> {
     invariant credits.sum(credit => credit.yen) == amount - left
     invariant @calls.sum(now => now.owed()) == before.sum(was => was.owed()) - (amount - left)
     invariant @calls.sum(now => now.credited) == before.sum(was => was.credited) + amount - left
+    invariant every i in 0..at {
+      has_gained(before[i], @calls[i], share_of(amount, before, i), today)
+    }
+
+    invariant itemizes(credits, before, @calls) and every credit in credits { credit.call <= at }
     invariant if left > 0 {
       every older in 0..at { @calls[older].status is not :open }
     }
