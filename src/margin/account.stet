@@ -1,7 +1,10 @@
 // One client's account: what a close does to its calls, and what an action is worth against them.
 import time { Date }
 import ./actions { Action, Refusal }
-import ./calls { Call, Credit, Ledger, cancels_nothing, is_oldest_first, itemizes, shares_out }
+import ./calls {
+  Call, Credit, Ledger, cancels_nothing, cancels_open_calls, is_new, is_oldest_first, itemizes,
+  shares_out,
+}
 import ./policy { Deadlines, Policy }
 import ./portfolio { Portfolio, Prices, Valuation }
 import ./restrictions { Standing, is_on_time }
@@ -30,7 +33,8 @@ internal fn Account.close(
   deadlines: Deadlines,
   policy: Policy,
 ) -> Change? {
-  claim follows_close(old @ledger, @ledger, valuation, policy)
+  claim follows_close(old @ledger, @ledger, valuation, today, policy)
+  claim tells(result, (old @ledger).calls, @ledger.calls)
   claim identical(@portfolio, old @portfolio)
 
   shortfall = valuation.shortfall(policy.restore_ratio)
@@ -46,19 +50,39 @@ internal fn Account.close(
 }
 
 // Below the maintenance ratio, the open calls grow to the shortfall, and never beyond it.
-pub spec fn follows_close(before: Ledger, after: Ledger, value: Valuation, policy: Policy) -> Bool {
+pub spec fn follows_close(
+  before: Ledger,
+  after: Ledger,
+  value: Valuation,
+  today: Date,
+  policy: Policy,
+) -> Bool {
   if value.is_below(policy.maintenance_ratio) {
     after.unmet() == max(before.unmet(), value.shortfall(policy.restore_ratio))
-      and keeps_every_call(before, after)
+      and (after == before or opens_one_call(before.calls, after.calls, today))
   } else if policy.recovery_cancels_calls and not value.is_below(policy.restore_ratio) {
-    after.unmet() == 0
+    after.unmet() == 0 and cancels_open_calls(before.calls, after.calls, today)
   } else {
     after == before
   }
 }
 
-spec fn keeps_every_call(before: Ledger, after: Ledger) -> Bool {
-  before.calls.size <= after.calls.size and after.calls[..before.calls.size] == before.calls
+spec fn opens_one_call(before: [Call], after: [Call], today: Date) -> Bool {
+  after.last() is some(call) and after == before + [call] and is_new(call, today)
+}
+
+// The change says just what happened to the calls, and there's none only if nothing did.
+pub spec fn tells(change: Change?, before: [Call], after: [Call]) -> Bool {
+  match change {
+    none => after == before
+    some(:opened(call)) => after == before + [call]
+    some(:canceled(calls)) => calls.size > 0
+      and calls == before.filter(call => call.status is :open)
+      and after.size == before.size
+      and every at, was in before {
+        if was.status is :open { after[at].status is :canceled(_) }
+      }
+  }
 }
 
 // Takes an action, and credits the calls with what it took off the shortfall. So whatever is

@@ -1,9 +1,9 @@
 // The library's entry point: every client's account, under one policy and one set of prices.
 // It reads no clock and no files, so the caller says what day it is.
 import time { Date }
-import ./account { Account, Change, adds_up, follows_action, follows_close }
+import ./account { Account, Change, adds_up, follows_action, follows_close, tells }
 import ./actions { Action }
-import ./calls { Credit, cancels_nothing, is_oldest_first }
+import ./calls { Credit, cancels_nothing, dates_each_end, is_oldest_first }
 import ./policy { Policy }
 import ./portfolio { Prices, Valuation }
 
@@ -14,6 +14,13 @@ pub type Book {
   pub readonly accounts: Map<Text, Account> = Map(),
 }
   claim every method { @today >= old @today and identical(@policy, old @policy) }
+  // No account is lost, and the date on a met or canceled call is the day that it happened.
+  claim every method {
+    every client, was in old @accounts {
+      @accounts.get(client) is some(now)
+        and dates_each_end(was.ledger.calls, now.ledger.calls, @today)
+    }
+  }
 
 // What a close did to one client's calls.
 pub data Notice { client: Text, change: Change }
@@ -45,17 +52,23 @@ pub fn Book.advance_to(edit self, date: Date) {
 // last price.
 pub fn Book.close(edit self, closing: Prices) -> List<Notice> {
   claim if fails { identical(self, old self) }
+  claim @today == old @today, @accounts.keys() == (old @accounts).keys()
   claim if succeeds {
-    every symbol, price in closing { @prices.get(symbol) == price }
+    every symbol: Text {
+      @prices.get(symbol) == (closing.get(symbol) else (old @prices).get(symbol))
+    }
   }
 
   claim if succeeds {
     every client, was in old @accounts {
       @accounts.get(client) is some(now)
+        and identical(now.portfolio, was.portfolio)
         and was.portfolio.value(@prices, @policy) returns value
-        and follows_close(was.ledger, now.ledger, value, @policy)
+        and follows_close(was.ledger, now.ledger, value, @today, @policy)
     }
   }
+
+  claim if succeeds { notifies(result, old @accounts, @accounts) }
 
   deadlines = @policy.deadlines(@today) else fail Problem.calendar_ends
   var prices = @prices
@@ -69,7 +82,22 @@ pub fn Book.close(edit self, closing: Prices) -> List<Notice> {
   var notices = List<Notice>()
   for at, valuation in valuations {
     invariant every i in 0..at {
-      follows_close(before.value_at(i).ledger, @accounts.value_at(i).ledger, valuations[i], @policy)
+      follows_close(
+        before.value_at(i).ledger,
+        @accounts.value_at(i).ledger,
+        valuations[i],
+        @today,
+        @policy,
+      )
+    }
+
+    invariant every i in 0..before.size {
+      identical(before.value_at(i).portfolio, @accounts.value_at(i).portfolio)
+    }
+
+    invariant notifies(notices, before, @accounts)
+    invariant every notice in notices {
+      any i in 0..at { before.key_at(i) == notice.client }
     }
 
     change = @accounts.value_at(at).close(valuation, @today, deadlines, @policy) else continue
@@ -77,6 +105,22 @@ pub fn Book.close(edit self, closing: Prices) -> List<Notice> {
   }
 
   notices
+}
+
+// Each client whose calls changed has one notice, which tells how, and nobody else has any.
+spec fn notifies(notices: [Notice], before: Map<Text, Account>, after: Map<Text, Account>) -> Bool {
+  every notice in notices {
+    before.get(notice.client) is some(was)
+      and after.get(notice.client) is some(now)
+      and tells(notice.change, was.ledger.calls, now.ledger.calls)
+  }
+    and every client, was in before {
+      after.get(client) is some(now)
+        and (now.ledger == was.ledger or any notice in notices { notice.client == client })
+    }
+    and every later, notice in notices {
+      every earlier in 0..later { notices[earlier].client != notice.client }
+    }
 }
 
 fn value_accounts(accounts: Map<Text, Account>, prices: Prices, policy: Policy) -> List<Valuation> {

@@ -53,6 +53,24 @@ pub spec fn cancels_nothing(before: Ledger, after: Ledger) -> Bool {
   }
 }
 
+pub spec fn is_new(call: Call, today: Date) -> Bool {
+  call.opened == today and call.credited == 0 and call.status is :open
+}
+
+// The open calls are canceled today, with no more credit than they had. The rest are as they were.
+pub spec fn cancels_open_calls(before: [Call], after: [Call], today: Date) -> Bool {
+  before.size == after.size and every at, was in before {
+    after[at] == if was.status is :open { Call { ..was, status: :canceled(today) } } else { was }
+  }
+}
+
+// Whatever call has been met or canceled since `before` is dated today.
+pub spec fn dates_each_end(before: [Call], after: [Call], today: Date) -> Bool {
+  every at, call in after {
+    if call.status is :met(ended) | :canceled(ended) { ended == today or before.get(at) == call }
+  }
+}
+
 // No call has got anything while an older one stays open.
 pub spec fn is_oldest_first(before: [Call], after: [Call]) -> Bool {
   before.size == after.size and every newer in 0..after.size {
@@ -113,7 +131,7 @@ pub fn Ledger.owed(self) -> Yen {
 pub fn Ledger.demand(edit self, shortfall: Yen, today: Date, deadline: Deadline) -> Call? {
   claim @unmet() == max((old self).unmet(), shortfall)
   claim if result is some(call) {
-    @calls == old @calls + [call] and call.opened == today and call.deadline == deadline
+    @calls == old @calls + [call] and is_new(call, today) and call.deadline == deadline
   } else {
     @calls == old @calls
   }
@@ -161,7 +179,8 @@ pub fn Ledger.credit(edit self, amount: Yen, today: Date) -> List<Credit> {
 
 // Cancels every open call, and returns them as they were.
 pub fn Ledger.cancel_open(edit self, today: Date) -> List<Call> {
-  claim @unmet() == 0
+  claim @unmet() == 0, cancels_open_calls(old @calls, @calls, today)
+  claim result == (old @calls).filter(call => call.status is :open)
 
   open = @calls.filter(call => call.status is :open)
   for edit call in @calls {
