@@ -33,6 +33,9 @@ internal fn Account.close(
   deadlines: Deadlines,
   policy: Policy,
 ) -> Change? {
+  proved require policy.sets(deadlines.usual, today, false)
+  proved require policy.sets(deadlines.urgent, today, true)
+
   claim follows_close(old @ledger, @ledger, valuation, today, policy)
   claim tells(result, (old @ledger).calls, @ledger.calls)
   claim identical(@portfolio, old @portfolio)
@@ -59,7 +62,7 @@ pub spec fn follows_close(
 ) -> Bool {
   if value.is_below(policy.maintenance_ratio) {
     after.unmet() == max(before.unmet(), value.shortfall(policy.restore_ratio))
-      and (after == before or opens_one_call(before.calls, after.calls, today))
+      and (after == before or opens_one_call(before.calls, after.calls, value, today, policy))
   } else if policy.recovery_cancels_calls and not value.is_below(policy.restore_ratio) {
     after.unmet() == 0 and cancels_open_calls(before.calls, after.calls, today)
   } else {
@@ -67,8 +70,18 @@ pub spec fn follows_close(
   }
 }
 
-spec fn opens_one_call(before: [Call], after: [Call], today: Date) -> Bool {
-  after.last() is some(call) and after == before + [call] and is_new(call, today)
+spec fn opens_one_call(
+  before: [Call],
+  after: [Call],
+  value: Valuation,
+  today: Date,
+  policy: Policy,
+) -> Bool {
+  is_urgent = policy.urgent is some(rule) and value.is_below(rule.below_ratio)
+  after.last() is some(call)
+    and after == before + [call]
+    and is_new(call, today)
+    and policy.sets(call.deadline, today, is_urgent)
 }
 
 // The change says just what happened to the calls, and there's none only if nothing did.

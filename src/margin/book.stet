@@ -14,6 +14,8 @@ pub type Book {
   pub readonly accounts: Map<Text, Account> = Map(),
 }
   claim every method { @today >= old @today and identical(@policy, old @policy) }
+  // Every call has one of the policy's deadlines, counted from the day that it opened.
+  claim every _, account in @accounts { has_policy_deadlines(account, @policy) }
   // No account is lost, and the date on a met or canceled call is the day that it happened.
   claim every method {
     every client, was in old @accounts {
@@ -21,6 +23,12 @@ pub type Book {
         and dates_each_end(was.ledger.calls, now.ledger.calls, @today)
     }
   }
+
+spec fn has_policy_deadlines(account: Account, policy: Policy) -> Bool {
+  every call in account.ledger.calls {
+    policy.sets(call.deadline, call.opened, false) or policy.sets(call.deadline, call.opened, true)
+  }
+}
 
 // What a close did to one client's calls.
 pub data Notice { client: Text, change: Change }

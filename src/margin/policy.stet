@@ -1,7 +1,7 @@
 // The terms that the back office sets.
 import json { Json }
 import time { Date }
-import ./calendar { Days, Deadline }
+import ./calendar { Days, Deadline, business_days_between, is_nth_business_day, last_date }
 import ./money { Ratio }
 
 // Each ratio is of an account's collateral to the market value of its positions.
@@ -35,10 +35,33 @@ pub data RestrictionRule { late_calls: CallCount, within_days: Days, lasts_days:
 // The deadlines of the calls that open on one day.
 pub data Deadlines { usual: Deadline, urgent: Deadline }
 
+// The business days that a client has to meet a call. An urgent rule can only shorten them.
+pub spec fn Policy.days_allowed(self, is_urgent: Bool) -> Int {
+  if is_urgent and @urgent is some(rule) and rule.days_to_meet < @days_to_meet {
+    rule.days_to_meet
+  } else {
+    @days_to_meet
+  }
+}
+
+// Whether this is the deadline that the policy sets for a call that opens on that day.
+pub spec fn Policy.sets(self, deadline: Deadline, opened: Date, is_urgent: Bool) -> Bool {
+  is_nth_business_day(deadline.due, @days_allowed(is_urgent), opened, @holidays)
+    and is_nth_business_day(
+      deadline.forced_selling_from, @days_to_forced_selling, deadline.due, @holidays,
+    )
+}
+
 // Returns none if they'd be past the end of the calendar.
 pub fn Policy.deadlines(self, today: Date) -> Deadlines? {
   claim if result is some(deadlines) {
     today < deadlines.usual.due and today < deadlines.urgent.due
+  }
+
+  claim if result is some(deadlines) {
+    @sets(deadlines.usual, today, false) and @sets(deadlines.urgent, today, true)
+  } else {
+    business_days_between(today, last_date, @holidays) < @days_to_meet + @days_to_forced_selling
   }
 
   urgent_days = min(@urgent?.days_to_meet else @days_to_meet, @days_to_meet)

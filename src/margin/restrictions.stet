@@ -1,10 +1,9 @@
 // Late responses and the restrictions that follow. Both are worked out from the calls and aren't
 // stored, so a call can't be counted twice, or missed on a day with no close.
 import time { Date }
+import ./calendar { last_date }
 import ./calls { Call }
 import ./policy { RestrictionRule }
-
-const last_date = Date { year: 9999, month: 12, day: 31 }
 
 pub data Standing {
   has_overdue_call: Bool,
