@@ -23,6 +23,13 @@ pub spec fn is_nth_business_day(date: Date, n: Int, start: Date, holidays: Set<D
   start < date and is_workday(date, holidays) and business_days_between(start, date, holidays) == n
 }
 
+// The nth business day has come exactly when n of them have been counted.
+pub proof fn nth_day_is_reached(date: Date, n: Int, start: Date, today: Date, holidays: Set<Date>) {
+  require is_nth_business_day(date, n, start, holidays), n >= 1
+
+  claim (today >= date) == (business_days_between(start, today, holidays) >= n)
+}
+
 fn is_business_day(date: Date, holidays: Set<Date>) -> Bool {
   date.weekday() <= 5 and not holidays.has(date)
 }
