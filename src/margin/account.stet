@@ -7,7 +7,7 @@ import ./calls {
 }
 import ./policy { Deadlines, Policy }
 import ./portfolio { Portfolio, Prices, Valuation }
-import ./restrictions { Standing, is_on_time }
+import ./restrictions { Standing, is_on_time, restricts_on }
 
 pub type Account { pub readonly portfolio: Portfolio, pub readonly ledger: Ledger }
 
@@ -20,6 +20,11 @@ pub fn Account.standing(self, today: Date, policy: Policy) -> Standing {
   claim if every call in @ledger.calls { is_on_time(call, today) } { not result.is_restricted() }
   claim every call in @ledger.calls {
     if call.status is :open and call.deadline.due < today { result.is_restricted() }
+  }
+
+  claim result.is_restricted() == any call in @ledger.calls {
+    (call.status is :open and call.deadline.due < today)
+      or restricts_on(today, call, @ledger.calls, policy.restriction, today)
   }
 
   Standing.on(today, @ledger.calls, policy.restriction)
