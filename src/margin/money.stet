@@ -16,9 +16,16 @@ const units_in_one = 10_000
 pub type Price = FourPlaces where it >= 0
 pub type Ratio = FourPlaces where 0 <= it <= 1
 
+// Claims use these two and not the code below, so that they'd catch a slip in that.
+pub spec fn yen_for(shares: Int, price: Price) -> Int { shares * price.units / 10_000 }
+
+pub spec fn after_discount(value: Int, discount: Ratio) -> Int {
+  value * (10_000 - discount.units) / 10_000
+}
+
 // What the shares are worth, rounded down, or none if that's above max_yen.
 pub fn market_value(shares: Shares, price: Price) -> Yen? {
-  spec whole_yen = shares * price.units / 10_000
+  spec whole_yen = yen_for(shares, price)
 
   claim if result is some(value) { value == whole_yen } else { whole_yen > max_yen }
 
@@ -26,7 +33,11 @@ pub fn market_value(shares: Shares, price: Price) -> Yen? {
 }
 
 // What's left of a value after a discount, rounded down.
-pub fn discounted(value: Yen, discount: Ratio) -> Yen { value - portion(value, discount) }
+pub fn discounted(value: Yen, discount: Ratio) -> Yen {
+  claim result == after_discount(value, discount)
+
+  value - portion(value, discount)
+}
 
 // A ratio of a value, rounded up.
 pub fn portion(value: Yen, ratio: Ratio) -> Yen {

@@ -1,6 +1,9 @@
 // What a client holds, and what it's worth as collateral.
 import ./actions { Action, Refusal, Trade }
-import ./money { Balance, PositiveShares, Price, Ratio, Yen, discounted, market_value, portion }
+import ./money {
+  Balance, PositiveShares, Price, Ratio, Yen, after_discount, discounted, market_value, max_yen,
+  portion, yen_for,
+}
 import ./policy { Policy }
 
 // Closing prices, by symbol.
@@ -29,7 +32,49 @@ pub fn Valuation.shortfall(self, ratio: Ratio) -> Int {
 
 pub fn Valuation.is_below(self, ratio: Ratio) -> Bool { @shortfall(ratio) > 0 }
 
+pub spec fn held(holdings: Holdings, symbol: Str) -> Int { holdings.get(symbol) else 0 }
+
+pub spec fn position_value(symbol: Str, shares: Int, prices: Prices) -> Int {
+  yen_for(shares, prices.get(symbol) else 0)
+}
+
+pub spec fn pledge_value(symbol: Str, shares: Int, prices: Prices, policy: Policy) -> Int {
+  after_discount(
+    position_value(symbol, shares, prices),
+    policy.collateral_discounts.get(symbol) else 1,
+  )
+}
+
+pub spec fn positions_value(positions: Holdings, prices: Prices) -> Int {
+  positions.entry_list().sum(each => position_value(each.key, each.value, prices))
+}
+
+pub spec fn pledges_value(pledged: Holdings, prices: Prices, policy: Policy) -> Int {
+  pledged.entry_list().sum(each => pledge_value(each.key, each.value, prices, policy))
+}
+
+// Every holding has a price, and every pledge a discount.
+pub spec fn Portfolio.is_priced(self, prices: Prices, policy: Policy) -> Bool {
+  every symbol, _ in @positions { prices.has(symbol) } and every symbol, _ in @pledged {
+    prices.has(symbol) and policy.collateral_discounts.has(symbol)
+  }
+}
+
+pub spec fn Portfolio.is_within_limit(self, prices: Prices, policy: Policy) -> Bool {
+  positions_value(@positions, prices) <= max_yen
+    and pledges_value(@pledged, prices, policy) <= max_yen
+    and every symbol, shares in @pledged { position_value(symbol, shares, prices) <= max_yen }
+}
+
 pub fn Portfolio.value(self, prices: Prices, policy: Policy) -> Valuation {
+  claim succeeds == (@is_priced(prices, policy) and @is_within_limit(prices, policy))
+  claim if fails and @is_priced(prices, policy) { fails Refusal.too_large }
+  claim if succeeds {
+    result.cash == @cash
+      and result.positions == positions_value(@positions, prices)
+      and result.pledged == pledges_value(@pledged, prices, policy)
+  }
+
   @value_by(policy, symbol => prices.get(symbol))
 }
 
@@ -39,6 +84,28 @@ pub fn Portfolio.value_at_trade(self, trade: Trade, prices: Prices, policy: Poli
 }
 
 fn Portfolio.value_by(self, policy: Policy, price_of: fn(Str) -> Price?) -> Valuation {
+  spec bought = @positions.entry_list().map(each => yen_for(each.value, price_of(each.key) else 0))
+  spec lodged = @pledged.entry_list().map(
+    each => after_discount(
+      yen_for(each.value, price_of(each.key) else 0),
+      policy.collateral_discounts.get(each.key) else 1,
+    )
+  )
+  spec is_priced = every symbol, _ in @positions { price_of(symbol) is not none }
+    and every symbol, _ in @pledged {
+      price_of(symbol) is not none and policy.collateral_discounts.has(symbol)
+    }
+
+  claim succeeds
+    == (is_priced
+      and bought.sum() <= max_yen
+      and lodged.sum() <= max_yen
+      and every symbol, shares in @pledged { yen_for(shares, price_of(symbol) else 0) <= max_yen })
+  claim if fails and is_priced { fails Refusal.too_large }
+  claim if succeeds {
+    result.cash == @cash and result.positions == bought.sum() and result.pledged == lodged.sum()
+  }
+
   var positions: Yen = 0, pledged: Yen = 0
   for symbol, shares in @positions { positions = add(positions, worth(shares, price_of(symbol))) }
 
@@ -59,6 +126,14 @@ fn add(total: Yen, amount: Yen) -> Yen { Yen.of(total + amount) else fail Refusa
 
 // The portfolio that an action would leave. Whether the client may take it is the account's job.
 pub fn Portfolio.after(self, action: Action) -> Portfolio {
+  claim succeeds == @can_settle(action)
+  claim if succeeds {
+    result.cash == @cash + cash_paid_in(action) and every symbol: Text {
+      held(result.positions, symbol) == held(@positions, symbol) + shares_bought(action, symbol)
+        and held(result.pledged, symbol) == held(@pledged, symbol) + shares_pledged(action, symbol)
+    }
+  }
+
   var next = self
   match action {
     :deposit(yen) => next.add_cash(yen)
@@ -80,6 +155,48 @@ pub fn Portfolio.after(self, action: Action) -> Portfolio {
   }
 
   next
+}
+
+// The client has the shares that the action takes, and no amount gets too large.
+pub spec fn Portfolio.can_settle(self, action: Action) -> Bool {
+  -max_yen <= cash_paid_in(action) <= max_yen
+    and -max_yen <= @cash + cash_paid_in(action) <= max_yen
+    and match action {
+      :deposit(_) | :withdraw(_) => true
+      :pledge(lot) => held(@pledged, lot.symbol) + lot.shares <= Int.max_value()
+      :release(lot) => lot.shares <= held(@pledged, lot.symbol)
+      :buy(trade) => held(@positions, trade.symbol) + trade.shares <= Int.max_value()
+      :sell(trade) => trade.shares <= held(@positions, trade.symbol)
+      :sell_pledged(trade) => trade.shares <= held(@pledged, trade.symbol)
+    }
+}
+
+// Each of these three is negative for what leaves the account.
+pub spec fn cash_paid_in(action: Action) -> Int {
+  match action {
+    :deposit(yen) => yen
+    :withdraw(yen) => -yen
+    :pledge(_) | :release(_) => 0
+    :buy(trade) => -yen_for(trade.shares, trade.price)
+    :sell(trade) | :sell_pledged(trade) => yen_for(trade.shares, trade.price)
+  }
+}
+
+pub spec fn shares_bought(action: Action, symbol: Str) -> Int {
+  match action {
+    :buy(trade) if trade.symbol == symbol => trade.shares
+    :sell(trade) if trade.symbol == symbol => -trade.shares
+    else => 0
+  }
+}
+
+pub spec fn shares_pledged(action: Action, symbol: Str) -> Int {
+  match action {
+    :pledge(lot) if lot.symbol == symbol => lot.shares
+    :release(lot) if lot.symbol == symbol => -lot.shares
+    :sell_pledged(trade) if trade.symbol == symbol => -trade.shares
+    else => 0
+  }
 }
 
 fn settlement(trade: Trade) -> Yen { worth(trade.shares, trade.price) }
