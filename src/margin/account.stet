@@ -123,6 +123,7 @@ internal fn Account.act(
 
   claim if action is :buy(_) and was.standing(today, policy).is_restricted() { fails }
   claim if action is :buy(_) | :withdraw(_) | :release(_) and was.ledger.unmet() > 0 { fails }
+  claim succeeds == was.allows(action, today, prices, policy)
   claim if succeeds {
     follows_action(was, self, action, result, today, prices, policy)
   }
@@ -146,6 +147,31 @@ internal fn Account.act(
   relief = before.shortfall(policy.restore_ratio) - after.shortfall(policy.restore_ratio)
   @portfolio = next
   @ledger.credit(max(relief, 0), today)
+}
+
+// A deposit or a sale is taken whenever it can be settled and valued. Any other action also has to
+// wait until no call is open, and leave the initial ratio.
+pub spec fn Account.allows(
+  self,
+  action: Action,
+  today: Date,
+  prices: Prices,
+  policy: Policy,
+) -> Bool {
+  @portfolio.value(prices, policy) returns _
+    and @portfolio.after(action) returns next
+    and next.value(prices, policy) returns value
+    and {
+      is_covered = @ledger.unmet() == 0 and not value.is_below(policy.initial_ratio)
+      match action {
+        :deposit(_) | :pledge(_) | :sell(_) | :sell_pledged(_) => true
+        :withdraw(_) | :release(_) => is_covered
+        :buy(trade) => is_covered
+          and not @standing(today, policy).is_restricted()
+          and next.value_at_trade(trade, prices, policy) returns at_trade
+          and not at_trade.is_below(policy.initial_ratio)
+      }
+    }
 }
 
 // The action is settled, and what it took off the shortfall is shared out among the calls.

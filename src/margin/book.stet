@@ -16,6 +16,11 @@ pub type Book {
   claim every method { @today >= old @today and identical(@policy, old @policy) }
   // Every call has one of the policy's deadlines, counted from the day that it opened.
   claim every _, account in @accounts { has_policy_deadlines(account, @policy) }
+  // Every account can be valued, so there's always a statement for it.
+  claim every _, account in @accounts {
+    account.portfolio.is_priced(@prices, @policy)
+      and account.portfolio.is_within_limit(@prices, @policy)
+  }
   // No account is lost, and the date on a met or canceled call is the day that it happened.
   claim every method {
     every client, was in old @accounts {
@@ -77,10 +82,13 @@ pub fn Book.close(edit self, closing: Prices) -> List<Notice> {
   }
 
   claim if succeeds { notifies(result, old @accounts, @accounts) }
+  claim succeeds
+    == (@policy.deadlines(@today) is not none and every _, was in old @accounts {
+      was.portfolio.is_within_limit(updated(old @prices, closing), @policy)
+    })
 
   deadlines = @policy.deadlines(@today) else fail Problem.calendar_ends
-  var prices = @prices
-  for symbol, price in closing { prices[symbol] = price }
+  prices = updated(@prices, closing)
 
   // Every account is valued before any is changed, so that a failure changes nothing.
   valuations = value_accounts(@accounts, prices, @policy)
@@ -115,6 +123,16 @@ pub fn Book.close(edit self, closing: Prices) -> List<Notice> {
   notices
 }
 
+fn updated(last: Prices, closing: Prices) -> Prices {
+  claim every symbol: Text {
+    result.get(symbol) == (closing.get(symbol) else last.get(symbol))
+  }
+
+  var prices = last
+  for symbol, price in closing { prices[symbol] = price }
+  prices
+}
+
 // Each client whose calls changed has one notice, which tells how, and nobody else has any.
 spec fn notifies(notices: [Notice], before: Map<Text, Account>, after: Map<Text, Account>) -> Bool {
   every notice in notices {
@@ -132,6 +150,10 @@ spec fn notifies(notices: [Notice], before: Map<Text, Account>, after: Map<Text,
 }
 
 fn value_accounts(accounts: Map<Text, Account>, prices: Prices, policy: Policy) -> List<Valuation> {
+  proved require every _, account in accounts { account.portfolio.is_priced(prices, policy) }
+
+  claim succeeds
+    == every _, account in accounts { account.portfolio.is_within_limit(prices, policy) }
   claim if succeeds {
     result.size == accounts.size and every at, value in result {
       accounts.value_at(at).portfolio.value(prices, policy) returns found and found == value
@@ -147,6 +169,8 @@ fn value_accounts(accounts: Map<Text, Account>, prices: Prices, policy: Policy) 
 // Takes a client's action today, and returns what it credited to each call. A client's first action
 // opens their account. Fails with a Refusal, and then changes nothing.
 pub fn Book.act(edit self, client: Str, action: Action) -> List<Credit> {
+  spec was_or_new = (old @accounts).get(client) else Account()
+
   claim if fails { identical(self, old self) }
   claim every other: Text {
     other == client or identical(@accounts.get(other), (old @accounts).get(other))
@@ -161,10 +185,10 @@ pub fn Book.act(edit self, client: Str, action: Action) -> List<Credit> {
   }
 
   claim identical(self, Book { ..old self, accounts: @accounts })
+  claim succeeds == was_or_new.allows(action, @today, @prices, @policy)
   claim if succeeds {
-    was = (old @accounts).get(client) else Account()
     @accounts.get(client) is some(now)
-      and follows_action(was, now, action, result, @today, @prices, @policy)
+      and follows_action(was_or_new, now, action, result, @today, @prices, @policy)
   }
 
   claim if action is :buy(_) and (old @accounts).get(client) is some(was) {
