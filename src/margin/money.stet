@@ -16,8 +16,10 @@ const units_in_one = 10_000
 pub type Price = FourPlaces where it >= 0
 pub type Ratio = FourPlaces where 0 <= it <= 1
 
-// Claims use these two and not the code below, so that they'd catch a slip in that.
+// Claims use these three and not the code below, so that they'd catch a slip in that.
 pub spec fn yen_for(shares: Int, price: Price) -> Int { shares * price.units / 10_000 }
+
+pub spec fn required(value: Int, ratio: Ratio) -> Int { (value * ratio.units + 9_999) / 10_000 }
 
 pub spec fn after_discount(value: Int, discount: Ratio) -> Int {
   value * (10_000 - discount.units) / 10_000
@@ -42,7 +44,7 @@ pub fn discounted(value: Yen, discount: Ratio) -> Yen {
 // A ratio of a value, rounded up.
 pub fn portion(value: Yen, ratio: Ratio) -> Yen {
   claim (result - 1) * 10_000 < value * ratio.units <= result * 10_000
-  claim result <= value
+  claim result <= value, result == required(value, ratio)
 
   Int((i128(value) * ratio.units + units_in_one - 1) / units_in_one)
 }

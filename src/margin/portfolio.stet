@@ -2,7 +2,7 @@
 import ./actions { Action, Refusal, Trade }
 import ./money {
   Balance, PositiveShares, Price, Ratio, Yen, after_discount, discounted, market_value, max_yen,
-  portion, yen_for,
+  portion, required, yen_for,
 }
 import ./policy { Policy }
 
@@ -53,6 +53,15 @@ pub spec fn pledges_value(pledged: Holdings, prices: Prices, policy: Policy) -> 
   pledged.entry_list().sum(each => pledge_value(each.key, each.value, prices, policy))
 }
 
+// The shortfall at the restore ratio.
+pub spec fn Portfolio.missing(self, prices: Prices, policy: Policy) -> Int {
+  positions = positions_value(@positions, prices)
+  required(positions, policy.restore_ratio)
+    - @cash
+    - positions
+    - pledges_value(@pledged, prices, policy)
+}
+
 // Every holding has a price, and every pledge a discount.
 pub spec fn Portfolio.is_priced(self, prices: Prices, policy: Policy) -> Bool {
   every symbol, _ in @positions { prices.has(symbol) } and every symbol, _ in @pledged {
@@ -73,6 +82,7 @@ pub fn Portfolio.value(self, prices: Prices, policy: Policy) -> Valuation {
     result.cash == @cash
       and result.positions == positions_value(@positions, prices)
       and result.pledged == pledges_value(@pledged, prices, policy)
+      and result.shortfall(policy.restore_ratio) == @missing(prices, policy)
   }
 
   @value_by(policy, symbol => prices.get(symbol))
@@ -210,4 +220,12 @@ fn add_shares(edit holdings: Holdings, symbol: Str, change: Int) {
   shares = held.checked_add(change) else fail Refusal.too_large
   if shares < 0 { fail Refusal.too_few_shares }
   if shares == 0 { _ = holdings.swap_remove(symbol) } else { holdings[symbol] = shares }
+}
+
+// A value depends on the prices, and not on the order that they came in.
+pub proof fn same_prices_same_value(portfolio: Portfolio, a: Prices, b: Prices, policy: Policy) {
+  require every symbol: Text { a.get(symbol) == b.get(symbol) }
+
+  claim positions_value(portfolio.positions, a) == positions_value(portfolio.positions, b)
+  claim pledges_value(portfolio.pledged, a, policy) == pledges_value(portfolio.pledged, b, policy)
 }

@@ -1,0 +1,99 @@
+// Rules that span several calls of the library. Nothing runs these: each makes the calls that a
+// back office would, on any book, and its claim is that the rule held.
+import time { Date }
+import ./account { Account, Change, tells }
+import ./calls { Call }
+import ./actions { Action }
+import ./book { Book }
+import ./portfolio { Prices, same_prices_same_value }
+
+// What a client is credited with isn't called for again. After any actions, and a close on that or
+// a later day at unchanged prices, what they've paid and what they still owe come to no more than
+// was called for or missing at first, plus whatever the actions themselves added to the shortfall.
+pub fn credit_is_not_called_again(
+  take book: Book,
+  client: Str,
+  actions: [Action],
+  later: Date,
+  closing: Prices,
+) -> ProofOnly<Bool> {
+  proved require repeats_prices(closing, book)
+  claim result
+
+  spec start = book
+  spec at_first = max(owed(book, client), shortfall(book, client))
+  spec var paid = 0
+  spec var added = 0
+  for action in actions {
+    invariant identical(book.prices, start.prices)
+    invariant paid + max(owed(book, client), shortfall(book, client)) <= at_first + added
+
+    spec before = shortfall(book, client)
+    credits = book.act(client, action) catch _ { continue }
+    spec paid += credits.sum(credit => credit.yen)
+    spec added += max(shortfall(book, client) - before, 0)
+  }
+
+  book.advance_to(later) catch _ { return proof_only(later < book.today) }
+  spec unclosed = book
+  _ = book.close(closing) catch _ { return proof_only(true) }
+  proof same_prices_same_value(
+    account_of(book, client).portfolio,
+    unclosed.prices,
+    book.prices,
+    book.policy,
+  )
+  proof_only(paid + owed(book, client) <= at_first + added)
+}
+
+// A second close at unchanged prices, on that or a later day, does nothing to any call.
+pub fn second_close_asks_nothing(
+  take book: Book,
+  first: Prices,
+  later: Date,
+  second: Prices,
+) -> ProofOnly<Bool> {
+  claim result
+
+  _ = book.close(first) catch _ { return proof_only(true) }
+  book.advance_to(later) catch _ { return proof_only(later < book.today) }
+  spec closed = book
+  notices = book.close(second) catch _ { return proof_only(true) }
+  prove if repeats_prices(second, closed) {
+    every client, was in closed.accounts {
+      book.accounts.get(client) is some(now) and now.ledger.calls == was.ledger.calls
+    }
+  } by {
+    prove every client, was in closed.accounts {
+      book.accounts.get(client) is some(now) and now.ledger.calls == was.ledger.calls
+    } by {
+      same_prices_same_value(was.portfolio, closed.prices, book.prices, book.policy)
+    }
+  }
+
+  prove if repeats_prices(second, closed) and notices.size > 0 {
+    closed.accounts.get(notices[0].client) is some(was)
+      and tells(notices[0].change, was.ledger.calls, was.ledger.calls)
+  }
+
+  proof if notices.size > 0 {
+    change_is_never_idle(notices[0].change, account_of(closed, notices[0].client).ledger.calls)
+  }
+
+  proof_only(if repeats_prices(second, closed) { notices.is_empty() })
+}
+
+proof fn change_is_never_idle(change: Change, calls: [Call]) {
+  claim not tells(change, calls, calls)
+}
+
+spec fn repeats_prices(closing: Prices, book: Book) -> Bool {
+  every symbol, price in closing { book.prices.get(symbol) == price }
+}
+
+spec fn account_of(book: Book, client: Str) -> Account { book.accounts.get(client) else Account() }
+spec fn owed(book: Book, client: Str) -> Int { account_of(book, client).ledger.unmet() }
+
+spec fn shortfall(book: Book, client: Str) -> Int {
+  account_of(book, client).portfolio.missing(book.prices, book.policy)
+}
