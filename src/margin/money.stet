@@ -51,6 +51,14 @@ pub fn portion(value: Yen, ratio: Ratio) -> Yen {
 
 // The fewest shares that are worth `yen` after a discount, or none if no number of them is.
 pub fn shares_worth(yen: Yen, price: Price, discount: Ratio) -> Shares? {
+  claim if result is some(shares) {
+    after_discount(yen_for(shares, price), discount) >= yen
+      and every fewer in 0..shares { after_discount(yen_for(fewer, price), discount) < yen }
+  }
+
   value = try Yen.of(try yen.mul_div(units_in_one, units_in_one - discount.units, :ceiling))
-  Shares.of(try value.mul_div(units_in_one, price.units, :ceiling))
+  prove every less in 0..value { after_discount(less, discount) < yen }
+  shares = try Shares.of(try value.mul_div(units_in_one, price.units, :ceiling))
+  prove every fewer in 0..shares { 0 <= yen_for(fewer, price) < value }
+  shares
 }

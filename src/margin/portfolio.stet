@@ -216,10 +216,72 @@ fn Portfolio.add_cash(edit self, change: Balance) {
 }
 
 fn add_shares(edit holdings: Holdings, symbol: Str, change: Int) {
-  held: Int = holdings.get(symbol) else 0
-  shares = held.checked_add(change) else fail Refusal.too_large
+  spec was = held(old holdings, symbol)
+
+  claim if succeeds {
+    every prices: Prices {
+      positions_value(holdings, prices) - positions_value(old holdings, prices)
+        == position_value(symbol, was + change, prices) - position_value(symbol, was, prices)
+    }
+  }
+
+  claim if succeeds {
+    every prices: Prices {
+      every policy: Policy {
+        pledges_value(holdings, prices, policy) - pledges_value(old holdings, prices, policy)
+          == pledge_value(symbol, was + change, prices, policy)
+            - pledge_value(symbol, was, prices, policy)
+      }
+    }
+  }
+
+  had: Int = holdings.get(symbol) else 0
+  shares = had.checked_add(change) else fail Refusal.too_large
   if shares < 0 { fail Refusal.too_few_shares }
   if shares == 0 { _ = holdings.swap_remove(symbol) } else { holdings[symbol] = shares }
+}
+
+// What an action takes off the shortfall. It's negative if the action adds to it.
+pub spec fn Portfolio.relief(self, action: Action, prices: Prices, policy: Policy) -> Int {
+  cash_paid_in(action) + match action {
+    :deposit(_) | :withdraw(_) => 0
+    :pledge(lot) => @relief_of_pledged(lot.symbol, lot.shares, prices, policy)
+    :release(lot) => @relief_of_pledged(lot.symbol, -lot.shares, prices, policy)
+    :sell_pledged(trade) => @relief_of_pledged(trade.symbol, -trade.shares, prices, policy)
+    :buy(trade) => @relief_of_bought(trade.symbol, trade.shares, prices, policy)
+    :sell(trade) => @relief_of_bought(trade.symbol, -trade.shares, prices, policy)
+  }
+}
+
+pub spec fn Portfolio.relief_of_pledged(
+  self,
+  symbol: Str,
+  more: Int,
+  prices: Prices,
+  policy: Policy,
+) -> Int {
+  shares = held(@pledged, symbol)
+  pledge_value(symbol, shares + more, prices, policy) - pledge_value(symbol, shares, prices, policy)
+}
+
+pub spec fn Portfolio.relief_of_bought(
+  self,
+  symbol: Str,
+  more: Int,
+  prices: Prices,
+  policy: Policy,
+) -> Int {
+  shares = held(@positions, symbol)
+  gain = position_value(symbol, shares + more, prices) - position_value(symbol, shares, prices)
+  total = positions_value(@positions, prices)
+  gain + required(total, policy.restore_ratio) - required(total + gain, policy.restore_ratio)
+}
+
+pub proof fn relief_is_exact(portfolio: Portfolio, action: Action, prices: Prices, policy: Policy) {
+  claim if portfolio.after(action) returns next {
+    next.missing(prices, policy)
+      == portfolio.missing(prices, policy) - portfolio.relief(action, prices, policy)
+  }
 }
 
 // A value depends on the prices, and not on the order that they came in.

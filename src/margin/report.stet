@@ -6,7 +6,7 @@ import ./calls { Call }
 import ./money { PositiveYen }
 import ./portfolio { Valuation }
 import ./restrictions { Standing, is_overdue, may_force_sale }
-import ./ways { Way, ways_to_meet }
+import ./ways { Way, is_just_enough, ways_to_meet }
 
 pub data Statement {
   client: Text,
@@ -67,6 +67,10 @@ spec fn is_true_of_call(open: OpenCall, account: Account, book: Book) -> Bool {
     and (if open.may_force_sale { due < book.today })
     and 1 <= open.call.number <= account.ledger.calls.size
     and open.needed == account.ledger.calls[..open.call.number].sum(call => call.owed())
+    and open.ways.first() == [:deposit(open.needed)]
+    and every way in open.ways {
+      is_just_enough(way, open.needed, account.portfolio, book.prices, book.policy)
+    }
 }
 
 fn describe(book: Book, client: Str, account: Account) -> Statement {

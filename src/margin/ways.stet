@@ -1,11 +1,69 @@
 // The ways to earn a given credit, at the last closing prices.
 import ./actions { Action, Lot, Trade }
-import ./money { PositiveShares, PositiveYen, Price, Ratio, Shares, Yen, discounted, portion }
+import ./money {
+  PositiveShares, PositiveYen, Price, Ratio, Shares, Yen, discounted, portion, required, yen_for,
+}
 import ./policy { Policy }
-import ./portfolio { Portfolio, Prices, Valuation }
+import ./portfolio { Portfolio, Prices, Valuation, held, positions_value }
 
 // Actions that are enough together.
 pub type Way = List<Action>
+
+// One action takes enough off the shortfall, and a smaller one wouldn't. Or else a whole holding is
+// sold, and exactly the rest is deposited.
+pub spec fn is_just_enough(
+  way: [Action],
+  needed: Int,
+  portfolio: Portfolio,
+  prices: Prices,
+  policy: Policy,
+) -> Bool {
+  way.first() is some(action) and is_open_to(portfolio, action, prices, policy) and {
+    relief = portfolio.relief(action, prices, policy)
+    if way.size == 1 {
+      relief >= needed and every other: Action {
+        if is_less_of(other, action) { portfolio.relief(other, prices, policy) < needed }
+      }
+    } else {
+      way.size == 2
+        and way[1] is :deposit(rest)
+        and sells_out(portfolio, action)
+        and relief > 0
+        and relief + rest == needed
+    }
+  }
+}
+
+// It's a deposit, a pledge that the firm accepts, or a sale of the client's shares at the close.
+spec fn is_open_to(portfolio: Portfolio, action: Action, prices: Prices, policy: Policy) -> Bool {
+  match action {
+    :deposit(_) => true
+    :pledge(lot) => prices.has(lot.symbol) and policy.collateral_discounts.has(lot.symbol)
+    :sell(trade) => trade.shares <= held(portfolio.positions, trade.symbol)
+      and prices.get(trade.symbol) == trade.price
+    :sell_pledged(trade) => trade.shares <= held(portfolio.pledged, trade.symbol)
+      and prices.get(trade.symbol) == trade.price
+    :withdraw(_) | :release(_) | :buy(_) => false
+  }
+}
+
+spec fn sells_out(portfolio: Portfolio, action: Action) -> Bool {
+  match action {
+    :sell(trade) => trade.shares == held(portfolio.positions, trade.symbol)
+    :sell_pledged(trade) => trade.shares == held(portfolio.pledged, trade.symbol)
+    else => false
+  }
+}
+
+spec fn is_less_of(less: Action, action: Action) -> Bool {
+  match (less, action) {
+    (:deposit(a), :deposit(b)) => a < b
+    (:pledge(a), :pledge(b)) => a.symbol == b.symbol and a.shares < b.shares
+    (:sell(a), :sell(b)) | (:sell_pledged(a), :sell_pledged(b)) =>
+      a.symbol == b.symbol and a.price == b.price and a.shares < b.shares
+    else => false
+  }
+}
 
 // Lists a cash deposit, a pledge of each accepted security that the client has already, and a sale
 // of each holding. `valuation` is the portfolio's at these prices.
@@ -16,24 +74,47 @@ internal fn ways_to_meet(
   prices: Prices,
   policy: Policy,
 ) -> List<Way> {
+  proved require portfolio.is_priced(prices, policy), portfolio.is_within_limit(prices, policy)
+  proved require valuation.positions == positions_value(portfolio.positions, prices)
+
+  claim result.first() == [:deposit(needed)]
+  claim every way in result { is_just_enough(way, needed, portfolio, prices, policy) }
+
   var ways: List<Way> = [[:deposit(needed)]]
   for symbol in Set.of(portfolio.positions.keys() + portfolio.pledged.keys()).keys().sorted() {
+    invariant every way in ways { is_just_enough(way, needed, portfolio, prices, policy) }
+
     lot = pledge_to_meet(needed, symbol, portfolio, prices, policy) else continue
     ways.push([:pledge(lot)])
   }
 
   for symbol in portfolio.positions.keys().sorted() {
+    invariant every way in ways { is_just_enough(way, needed, portfolio, prices, policy) }
+
     whole = Trade { symbol, shares: portfolio.positions[symbol], price: prices[symbol] }
     holding = Holding { whole, base: valuation.positions, ratio: policy.restore_ratio }
     sale = plan_sale(needed, holding) else continue
+    prove every sold: Int {
+      holding.earns(sold)
+        == yen_for(sold, prices[symbol]) + portfolio.relief_of_bought(symbol, -sold, prices, policy)
+    }
+
     ways.push(with_deposit(:sell(sale.trade), sale.remainder))
   }
 
   for symbol in portfolio.pledged.keys().sorted() {
+    invariant every way in ways { is_just_enough(way, needed, portfolio, prices, policy) }
+
     whole = Trade { symbol, shares: portfolio.pledged[symbol], price: prices[symbol] }
     base = value_of(whole.shares, whole.price)
     holding = Holding { whole, base, ratio: policy.collateral_discounts[symbol] }
     sale = plan_sale(needed, holding) else continue
+    prove every sold in 0..=holding.whole.shares {
+      holding.earns(sold)
+        == yen_for(sold, prices[symbol])
+          + portfolio.relief_of_pledged(symbol, -sold, prices, policy)
+    }
+
     ways.push(with_deposit(:sell_pledged(sale.trade), sale.remainder))
   }
 
@@ -48,12 +129,16 @@ pub fn pledge_to_meet(
   prices: Prices,
   policy: Policy,
 ) -> Lot? {
+  claim if result is some(lot) {
+    lot.symbol == symbol and is_just_enough([:pledge(lot)], needed, portfolio, prices, policy)
+  }
+
   price = try prices.get(symbol)
   discount = try policy.collateral_discounts.get(symbol)
-  held: Shares = portfolio.pledged.get(symbol) else 0
-  target = try Yen.of(discounted(try money.market_value(held, price), discount) + needed)
+  had: Shares = portfolio.pledged.get(symbol) else 0
+  target = try Yen.of(discounted(try money.market_value(had, price), discount) + needed)
   total = try money.shares_worth(target, price, discount)
-  Lot { symbol, shares: total - held }
+  Lot { symbol, shares: total - had }
 }
 
 // `remainder` is what's still needed after the trade.
@@ -65,6 +150,21 @@ data Holding { whole: Trade, base: Yen, ratio: Ratio }
 
 // Sells just enough of a holding, or else all of it. Returns none if that would earn no credit.
 fn plan_sale(needed: PositiveYen, holding: Holding) -> Sale? {
+  proved require yen_for(holding.whole.shares, holding.whole.price) <= holding.base
+
+  claim (result is none) == (holding.earns(holding.whole.shares) <= 0)
+  claim if result is some(sale) {
+    sold = sale.trade.shares
+    sale.trade == Trade { ..holding.whole, shares: sold }
+      and if sale.remainder == 0 {
+        sold <= holding.whole.shares
+          and holding.earns(sold) >= needed
+          and every fewer in 1..sold { holding.earns(fewer) < needed }
+      } else {
+        sold == holding.whole.shares and holding.earns(sold) + sale.remainder == needed
+      }
+  }
+
   whole = holding.whole
   most = holding.credit(whole.shares)
   if most <= 0 { return none }
@@ -73,12 +173,23 @@ fn plan_sale(needed: PositiveYen, holding: Holding) -> Sale? {
   // A sale's credit can fall as it grows, so this searches on what's freed, which can't.
   var too_few = 0, enough = whole.shares
   while enough - too_few > 1 {
+    invariant 0 <= too_few < enough <= whole.shares and holding.frees(too_few) < needed
+
     middle = too_few + (enough - too_few) / 2
     if holding.freed(middle) >= needed { enough = middle } else { too_few = middle }
   }
 
   // This takes under 10,000 steps, since a multiple of 10,000 shares loses nothing to rounding.
-  while holding.credit(enough) < needed { enough += 1 }
+  prove every fewer in 1..enough { holding.earns(fewer) < needed } by {
+    earns_no_more_than_is_freed(holding, fewer, too_few)
+  }
+
+  while holding.credit(enough) < needed {
+    invariant 1 <= enough <= whole.shares
+      and every fewer in 1..enough { holding.earns(fewer) < needed }
+
+    enough += 1
+  }
 
   Sale { trade: Trade { ..whole, shares: enough }, remainder: 0 }
 }
@@ -86,10 +197,14 @@ fn plan_sale(needed: PositiveYen, holding: Holding) -> Sale? {
 // Predicts what `Account.act` will credit, without valuing every holding for each try. It's what's
 // freed, or a yen less where the proceeds round down to less than the value that's given up.
 fn Holding.credit(self, sold: Shares) -> Int {
+  claim result == @earns(sold)
+
   @freed(sold) + value_of(sold, @whole.price) - @given_up(sold)
 }
 
 fn Holding.freed(self, sold: Shares) -> Int {
+  claim result == @frees(sold)
+
   portion(@base, @ratio) - portion(@base - @given_up(sold), @ratio)
 }
 
@@ -103,4 +218,23 @@ fn value_of(shares: Shares, price: Price) -> Yen {
 
 fn with_deposit(take sale: Action, remainder: Yen) -> Way {
   if remainder == 0 { [sale] } else { [sale, :deposit(remainder)] }
+}
+
+spec fn Holding.earns(self, sold: Int) -> Int {
+  @frees(sold) + yen_for(sold, @whole.price) - @loses(sold)
+}
+
+spec fn Holding.frees(self, sold: Int) -> Int {
+  required(@base, @ratio) - required(@base - @loses(sold), @ratio)
+}
+
+spec fn Holding.loses(self, sold: Int) -> Int {
+  yen_for(@whole.shares, @whole.price) - yen_for(@whole.shares - sold, @whole.price)
+}
+
+proof fn earns_no_more_than_is_freed(holding: Holding, sold: Int, more: Int) {
+  require 0 <= sold <= more <= holding.whole.shares
+  require yen_for(holding.whole.shares, holding.whole.price) <= holding.base
+
+  claim holding.earns(sold) <= holding.frees(more)
 }
