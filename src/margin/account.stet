@@ -124,6 +124,12 @@ internal fn Account.act(
   claim if action is :buy(_) and was.standing(today, policy).is_restricted() { fails }
   claim if action is :buy(_) | :withdraw(_) | :release(_) and was.ledger.unmet() > 0 { fails }
   claim succeeds == was.allows(action, today, prices, policy)
+  claim if fails
+      and was.portfolio.is_priced(prices, policy)
+      and was.portfolio.can_offer(action, prices, policy) {
+    fails Refusal.too_large
+  }
+
   claim if succeeds {
     follows_action(was, self, action, result, today, prices, policy)
   }

@@ -2,7 +2,7 @@
 // It reads no clock and no files, so the caller says what day it is.
 import time { Date }
 import ./account { Account, Change, adds_up, follows_action, follows_close, tells }
-import ./actions { Action }
+import ./actions { Action, Refusal }
 import ./calls { Credit, cancels_nothing, dates_each_end, is_oldest_first }
 import ./policy { Policy }
 import ./portfolio { Prices, Valuation }
@@ -186,6 +186,10 @@ pub fn Book.act(edit self, client: Str, action: Action) -> List<Credit> {
 
   claim identical(self, Book { ..old self, accounts: @accounts })
   claim succeeds == was_or_new.allows(action, @today, @prices, @policy)
+  claim if fails and was_or_new.portfolio.can_offer(action, @prices, @policy) {
+    fails Refusal.too_large
+  }
+
   claim if succeeds {
     @accounts.get(client) is some(now)
       and follows_action(was_or_new, now, action, result, @today, @prices, @policy)

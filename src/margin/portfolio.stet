@@ -137,6 +137,7 @@ fn add(total: Yen, amount: Yen) -> Yen { Yen.of(total + amount) else fail Refusa
 // The portfolio that an action would leave. Whether the client may take it is the account's job.
 pub fn Portfolio.after(self, action: Action) -> Portfolio {
   claim succeeds == @can_settle(action)
+  claim if fails and @has_shares_for(action) { fails Refusal.too_large }
   claim if succeeds {
     result.cash == @cash + cash_paid_in(action) and every symbol: Text {
       held(result.positions, symbol) == held(@positions, symbol) + shares_bought(action, symbol)
@@ -169,16 +170,31 @@ pub fn Portfolio.after(self, action: Action) -> Portfolio {
 
 // The client has the shares that the action takes, and no amount gets too large.
 pub spec fn Portfolio.can_settle(self, action: Action) -> Bool {
-  -max_yen <= cash_paid_in(action) <= max_yen
+  @has_shares_for(action)
+    and -max_yen <= cash_paid_in(action) <= max_yen
     and -max_yen <= @cash + cash_paid_in(action) <= max_yen
-    and match action {
-      :deposit(_) | :withdraw(_) => true
-      :pledge(lot) => held(@pledged, lot.symbol) + lot.shares <= Int.max_value()
-      :release(lot) => lot.shares <= held(@pledged, lot.symbol)
-      :buy(trade) => held(@positions, trade.symbol) + trade.shares <= Int.max_value()
-      :sell(trade) => trade.shares <= held(@positions, trade.symbol)
-      :sell_pledged(trade) => trade.shares <= held(@pledged, trade.symbol)
-    }
+    and (if action is :pledge(lot) { held(@pledged, lot.symbol) + lot.shares <= Int.max_value() })
+    and (if action is :buy(trade) {
+      held(@positions, trade.symbol) + trade.shares <= Int.max_value()
+    })
+}
+
+pub spec fn Portfolio.has_shares_for(self, action: Action) -> Bool {
+  match action {
+    :deposit(_) | :withdraw(_) | :pledge(_) | :buy(_) => true
+    :release(lot) => lot.shares <= held(@pledged, lot.symbol)
+    :sell(trade) => trade.shares <= held(@positions, trade.symbol)
+    :sell_pledged(trade) => trade.shares <= held(@pledged, trade.symbol)
+  }
+}
+
+// It's a deposit, a pledge that the firm accepts, or a sale of shares that the client has.
+pub spec fn Portfolio.can_offer(self, action: Action, prices: Prices, policy: Policy) -> Bool {
+  match action {
+    :deposit(_) | :sell(_) | :sell_pledged(_) => @has_shares_for(action)
+    :pledge(lot) => prices.has(lot.symbol) and policy.collateral_discounts.has(lot.symbol)
+    :withdraw(_) | :release(_) | :buy(_) => false
+  }
 }
 
 // Each of these three is negative for what leaves the account.

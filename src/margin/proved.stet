@@ -1,11 +1,14 @@
 // Rules that span several calls of the library. Nothing runs these: each makes the calls that a
 // back office would, on any book, and its claim is that the rule held.
+part proofs/proved
+
 import time { Date }
 import ./account { Account, Change, tells }
-import ./calls { Call }
-import ./actions { Action }
+import ./calls { Call, shares_out }
+import ./actions { Action, Refusal }
 import ./book { Book }
-import ./portfolio { Prices, same_prices_same_value }
+import ./portfolio { Prices, relief_is_exact, same_prices_same_value }
+import ./report { statement }
 
 // What a client is credited with isn't called for again. After any actions, and a close on that or
 // a later day at unchanged prices, what they've paid and what they still owe come to no more than
@@ -83,8 +86,38 @@ pub fn second_close_asks_nothing(
   proof_only(if repeats_prices(second, closed) { notices.is_empty() })
 }
 
-proof fn change_is_never_idle(change: Change, calls: [Call]) {
-  claim not tells(change, calls, calls)
+// A client who takes any way in their statement has met that call today, and every older one. It
+// can't be refused, unless it would take an amount past 10^18 yen.
+pub fn reported_way_meets_the_call(
+  take book: Book,
+  client: Str,
+  which_call: Int,
+  which_way: Int,
+) -> ProofOnly<Bool> {
+  claim result
+
+  found = statement(book, client) else return proof_only(not book.accounts.has(client))
+  open = found.open_calls.get(which_call) else return proof_only(true)
+  way = open.ways.get(which_way) else return proof_only(true)
+  at = open.call.number - 1
+  prove calls_of(book, client)[at] == open.call and open.call.status is :open
+  pay_toward(edit book, client, way[0], at) catch refusal {
+    return proof_only(refusal is :too_large)
+  }
+
+  if way.size > 1 {
+    pay_toward(edit book, client, way[1], at) catch refusal {
+      return proof_only(refusal is :too_large)
+    }
+  }
+
+  proof_only(way.size <= 2 and is_met_on(book.today, calls_of(book, client), at))
+}
+
+spec fn is_met_on(day: Date, calls: [Call], at: Int) -> Bool {
+  0 <= at < calls.size
+    and calls[at].status == :met(day)
+    and every older in 0..at { calls[older].status is not :open }
 }
 
 spec fn repeats_prices(closing: Prices, book: Book) -> Bool {
@@ -92,6 +125,7 @@ spec fn repeats_prices(closing: Prices, book: Book) -> Bool {
 }
 
 spec fn account_of(book: Book, client: Str) -> Account { book.accounts.get(client) else Account() }
+spec fn calls_of(book: Book, client: Str) -> [Call] { account_of(book, client).ledger.calls }
 spec fn owed(book: Book, client: Str) -> Int { account_of(book, client).ledger.unmet() }
 
 spec fn shortfall(book: Book, client: Str) -> Int {

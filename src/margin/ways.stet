@@ -18,33 +18,27 @@ pub spec fn is_just_enough(
   prices: Prices,
   policy: Policy,
 ) -> Bool {
-  way.first() is some(action) and is_open_to(portfolio, action, prices, policy) and {
-    relief = portfolio.relief(action, prices, policy)
-    if way.size == 1 {
-      relief >= needed and every other: Action {
-        if is_less_of(other, action) { portfolio.relief(other, prices, policy) < needed }
+  way.first() is some(action)
+    and portfolio.can_offer(action, prices, policy)
+    and is_at_close(action, prices)
+    and {
+      relief = portfolio.relief(action, prices, policy)
+      if way.size == 1 {
+        relief >= needed and every other: Action {
+          if is_less_of(other, action) { portfolio.relief(other, prices, policy) < needed }
+        }
+      } else {
+        way.size == 2
+          and way[1] is :deposit(rest)
+          and sells_out(portfolio, action)
+          and relief > 0
+          and relief + rest == needed
       }
-    } else {
-      way.size == 2
-        and way[1] is :deposit(rest)
-        and sells_out(portfolio, action)
-        and relief > 0
-        and relief + rest == needed
     }
-  }
 }
 
-// It's a deposit, a pledge that the firm accepts, or a sale of the client's shares at the close.
-spec fn is_open_to(portfolio: Portfolio, action: Action, prices: Prices, policy: Policy) -> Bool {
-  match action {
-    :deposit(_) => true
-    :pledge(lot) => prices.has(lot.symbol) and policy.collateral_discounts.has(lot.symbol)
-    :sell(trade) => trade.shares <= held(portfolio.positions, trade.symbol)
-      and prices.get(trade.symbol) == trade.price
-    :sell_pledged(trade) => trade.shares <= held(portfolio.pledged, trade.symbol)
-      and prices.get(trade.symbol) == trade.price
-    :withdraw(_) | :release(_) | :buy(_) => false
-  }
+spec fn is_at_close(action: Action, prices: Prices) -> Bool {
+  if action is :sell(trade) | :sell_pledged(trade) { prices.get(trade.symbol) == trade.price }
 }
 
 spec fn sells_out(portfolio: Portfolio, action: Action) -> Bool {

@@ -1,0 +1,66 @@
+// Steps in the proofs of the rules that span several calls.
+part of proved
+
+// Takes an action, which brings the call at this position nearer to being met.
+fn pay_toward(edit book: Book, client: Str, action: Action, at: Int) {
+  spec before = calls_of(old book, client)
+  spec portfolio = account_of(old book, client).portfolio
+  spec relief = portfolio.relief(action, (old book).prices, (old book).policy)
+
+  proved require 0 <= at < calls_of(book, client).size
+    and calls_of(book, client)[at].status is :open
+  proved require account_of(book, client).portfolio.can_offer(action, book.prices, book.policy)
+
+  claim if fails { fails Refusal.too_large }
+  claim book.today == (old book).today
+  claim if succeeds and relief >= 0 {
+    comes_nearer(before, calls_of(book, client), relief, at, book.today)
+  }
+
+  proof relief_is_exact(portfolio, action, book.prices, book.policy)
+  _ = book.act(client, action)
+  proof if relief >= 0 {
+    needed_falls(before, calls_of(book, client), relief, at, book.today)
+  }
+}
+
+spec fn needed_for(calls: [Call], at: Int) -> Int {
+  require 0 <= at < calls.size
+
+  calls[..at + 1].sum(call => call.owed())
+}
+
+spec fn comes_nearer(before: [Call], after: [Call], amount: Int, at: Int, today: Date) -> Bool {
+  0 <= at < before.size
+    and after.size == before.size
+    and if amount >= needed_for(before, at) {
+      is_met_on(today, after, at)
+    } else {
+      after[at].status is :open and needed_for(after, at) == needed_for(before, at) - amount
+    }
+}
+
+proof fn needed_falls(before: [Call], after: [Call], amount: Int, at: Int, today: Date) {
+  require shares_out(before, after, amount, today), 0 <= at < before.size, amount >= 0
+  require before[at].status is :open,
+    every call in before {
+      if call.status is :open { call.owed() > 0 }
+    }
+
+  claim comes_nearer(before, after, amount, at, today)
+
+  owed_falls(before, after, amount, at + 1, today)
+}
+
+proof fn owed_falls(before: [Call], after: [Call], amount: Int, count: Int, today: Date) {
+  require shares_out(before, after, amount, today), 0 <= count <= before.size, amount >= 0
+
+  claim after[..count].sum(call => call.owed())
+    == max(before[..count].sum(call => call.owed()) - amount, 0)
+
+  if count > 0 { owed_falls(before, after, amount, count - 1, today) }
+}
+
+proof fn change_is_never_idle(change: Change, calls: [Call]) {
+  claim not tells(change, calls, calls)
+}
