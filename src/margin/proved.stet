@@ -4,9 +4,9 @@ part proofs/proved
 
 import time { Date }
 import ./account { Account, Change, tells }
-import ./calls { Call, shares_out }
 import ./actions { Action, Refusal }
 import ./book { Book }
+import ./calls { Call, shares_out }
 import ./portfolio { Prices, relief_is_exact, same_prices_same_value }
 import ./report { statement }
 
