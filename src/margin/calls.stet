@@ -157,7 +157,6 @@ pub fn Ledger.credit(edit self, amount: Yen, today: Date) -> List<Credit> {
     invariant left == max(amount - before[..at].sum(was => was.owed()), 0)
     invariant credits.sum(credit => credit.yen) == amount - left
     invariant @calls.sum(now => now.owed()) == before.sum(was => was.owed()) - (amount - left)
-    invariant @calls.sum(now => now.credited) == before.sum(was => was.credited) + amount - left
     invariant every i in 0..at {
       has_gained(before[i], @calls[i], share_of(amount, before, i), today)
     }

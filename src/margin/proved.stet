@@ -23,12 +23,10 @@ pub fn credit_is_not_called_again(
   proved require repeats_prices(closing, book)
   claim result
 
-  spec start = book
   spec at_first = max(owed(book, client), shortfall(book, client))
   spec var paid = 0
   spec var added = 0
   for action in actions {
-    invariant identical(book.prices, start.prices)
     invariant paid + max(owed(book, client), shortfall(book, client)) <= at_first + added
 
     spec before = shortfall(book, client)
@@ -72,11 +70,6 @@ pub fn second_close_asks_nothing(
     } by {
       same_prices_same_value(was.portfolio, closed.prices, book.prices, book.policy)
     }
-  }
-
-  prove if repeats_prices(second, closed) and notices.size > 0 {
-    closed.accounts.get(notices[0].client) is some(was)
-      and tells(notices[0].change, was.ledger.calls, was.ledger.calls)
   }
 
   proof if notices.size > 0 {

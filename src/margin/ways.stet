@@ -179,6 +179,7 @@ fn plan_sale(needed: PositiveYen, holding: Holding) -> Sale? {
   }
 
   while holding.credit(enough) < needed {
+    // No smaller sale would do, and selling everything would.
     invariant 1 <= enough <= whole.shares
       and every fewer in 1..enough { holding.earns(fewer) < needed }
 
