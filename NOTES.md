@@ -42,6 +42,8 @@ SPEC.md leaves these open. Each has the answer that the program gives today.
 - A close may come on any date, and more than once. A corrected price is treated as a price move.
 - Entries of one date apply in the order given.
 - The ways to meet a call assume the last closing prices, and count single shares, not board lots.
+- A reported sale is the smallest that's enough. Where a price has a fraction, rounding can make a
+  slightly larger sale earn a yen less, and so leave the call open.
 - Pledges are suggested only for securities that the client already has. The library's
   `ways.pledge_to_meet` answers for any other.
 - Prices and ratios have up to four decimal places. Each holding's value, its discounted value and

@@ -73,24 +73,69 @@ fn main() {
 
 ## What's proved
 
-- A close never raises what the open calls ask for above the shortfall, so nothing is demanded
-  twice. Below the maintenance ratio, they ask for all of it.
+These hold for `Book` and its statements, under any policy and at any prices. The rules that span
+several calls of the library are in [proved.stet](src/margin/proved.stet).
+
+**Nothing is demanded twice**
+- Below the maintenance ratio, a close raises what the open calls ask for to the shortfall, and
+  never above it. Otherwise it opens no call.
+- What was credited isn't called for again. After any actions by a client and a close at unchanged
+  prices, what they were credited and what they still owe come to no more than they owed or lacked
+  at first, plus whatever the actions themselves added to the shortfall, as a sale at a loss can.
+- A second close at unchanged prices, with no action in between, opens and cancels nothing.
+
+**Closes**
 - A close leaves existing calls as they were, unless the policy lets a recovery cancel them and the
-  account is back at the restore ratio. No client action cancels a call.
-- A call gets no credit while an older one stays open.
-- An action's credits add up to exactly what it took off the shortfall, or to what was owed if
-  that's less, and the calls fall by the same total. A cash deposit counts yen for yen.
-- A client whose calls were all on time isn't restricted, and one with an overdue call is. A
-  restricted client can't buy.
-- A statement never allows forced selling until the call's due date has passed.
-- A refused action or a failed close changes nothing, and an action changes no other client's account.
+  account is back at the restore ratio. Then they're marked as canceled, and get no credit. No
+  client action cancels a call.
+- A close changes no portfolio. It returns one notice for each client whose calls it changed, which
+  says how, and no others.
+- A call's due date and its first day of forced selling are the policy's numbers of business days
+  away, with the urgent rule applied by the account's value at that close.
+
+**Credits**
+- An action's credits add up to exactly what it took off the shortfall at the book's prices, or to
+  what was owed if that's less. A cash deposit counts yen for yen.
+- Each call, oldest first, gets what it's owed or all that's left. Each credit names its call, what
+  that call got, and what it's still owed.
+- A portfolio's value is the sum of its holdings, rounded as NOTES.md says. An action moves just the
+  cash and shares that it names.
+
+**Restrictions and refusals**
+- The date on a met or canceled call is the day that it happened.
+- A client is restricted just when a call is overdue, or enough late calls fell due within the
+  policy's span and the restriction hasn't run out. So one whose calls were all on time never is.
+- A restricted client can't buy. A purchase, withdrawal or release is accepted only if no call is
+  open and it leaves the initial ratio at the last close. A deposit, a pledge of a priced and
+  accepted security, or a sale of shares that the client has is refused only if an amount would be
+  too large.
+- A close fails only if an amount would be too large, or a deadline would be after the year 9999.
+- A refused action or a failed close changes nothing, and an action changes no other client's
+  account.
+
+**Statements**
+- Every client has one statement, with their account's own value, standing and open calls.
+- It allows forced selling just when the policy's further business days after the due date have
+  come, and so never until the due date has passed.
+- A client who takes any way that it lists, with nothing in between, has met that call and every
+  older one. The exception is a way that's refused because an amount would be too large.
+- A cash deposit is always listed. Each way is the smallest deposit, pledge or sale of its kind
+  that's enough, or else the sale of a whole holding and a deposit of exactly the rest.
+
+## Where the proofs stop
+
+They cover the calls that return, and don't show that a call never panics or always ends. Overflow
+is checked at run time. They rely on the standard library for dates and weekdays. "Too large" means
+above 10^18 yen, or a number of shares that doesn't fit in 64 bits.
 
 ## What's only tested
 
-Adding up a portfolio's value and settling trades, which the shortfall above comes from; which
-actions are accepted; which deadline a call gets; and restrictions for repeated lateness. These
-are compared with a plain model on random histories. In such histories, each reported way to meet
-a call is also followed, to see that it works and that one share or yen less doesn't. The command's
-input and output are tested by examples. Overflow is checked at run time.
+- That a purchase is also valued at its own price, and which reason a refusal gives. These are
+  compared with a plain model on random histories, as are the calls, credits, notices and standings.
+  The histories have prices from under a yen to hundreds, closes that leave securities out, and
+  policies with and without an urgent rule. In them, each reported way is followed too.
+- That a statement lists a pledge or a sale for every holding that could serve.
+- The whole command: reading the policy and the journal, passing them to the library, and the words
+  and numbers that it prints. It's tested by examples, and on a year of closes for 10,000 clients.
 
 [NOTES.md](NOTES.md) has the open questions and the smaller rules.
