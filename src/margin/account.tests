@@ -75,6 +75,14 @@ test "a sale at a ruinous price earns no credit, and only the new loss is called
   expect account.ledger.calls.map(call => call.owed()) == [75_000, 35_000, 90_000]
 }
 
+test "a sale meets its call even if the price rose and fell back in between" {
+  var account = invested()
+  account.close_at(4, 750)
+  rebound: Price = each(750, 800, 1100)
+  account.close_at(5, rebound)
+  expect account.act_at(6, rebound, :sell(trade("AUTO", 334, 750))) == [75_000]
+}
+
 test "nothing can be bought or taken out during a call, so it can't be met by a round trip" {
   var account = called_twice()
   _ = account.act_at(6, 2000, :pledge(lot("BANK", 1)))
