@@ -192,6 +192,47 @@ fn calls_nothing_more(take book: Book, client: Str) -> Bool {
   not book.close(Map()).any(notice => notice.client == client and notice.change is :opened(_))
 }
 
+// Sales of a third of each holding, at a little and a lot below the last close.
+fn sales_in_a_fall(book: Book, client: Str) -> List<Action> {
+  portfolio = book.accounts[client].portfolio
+  var sales = List<Action>()
+  for percent in [97, 80] {
+    for symbol, last in book.prices {
+      price = Price.units(last.units * percent / 100)
+      if portfolio.positions.get(symbol) is some(shares) {
+        sales.push(:sell(trade(symbol, shares.ceil_div(3), price)))
+      }
+
+      if portfolio.pledged.get(symbol) is some(shares) {
+        sales.push(:sell_pledged(trade(symbol, shares.ceil_div(3), price)))
+      }
+    }
+  }
+
+  sales
+}
+
+test "a fall that's been called for costs a sale no more than if it had been in a close" {
+  run_history(each(Market.all), each(0..30), (book, found, _) => {
+    ledger = book.accounts[found.client].ledger
+    if ledger.owed() == 0 { return }
+    for sale in sales_in_a_fall(book, found.client) {
+      :sell(sold) | :sell_pledged(sold) = sale else panic("each is a sale")
+      var closed = copy book
+      _ = closed.close(Map.of_pairs([(sold.symbol, sold.price)]))
+      account = closed.accounts[found.client]
+      value = account.portfolio.value(closed.prices, book.policy)
+      if account.ledger == ledger and value.shortfall(book.policy.restore_ratio) <= ledger.owed() {
+        expect owed_after(book, found.client, sale) <= owed_after(closed, found.client, sale)
+      }
+    }
+  })
+}
+
+fn owed_after(book: Book, client: Str, action: Action) -> Int {
+  after_following(book, client, [action]).accounts[client].ledger.owed()
+}
+
 test "the histories reach the cases that matter" {
   market = each(Market.all)
   var reached = Set<Text>()

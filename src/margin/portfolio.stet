@@ -88,6 +88,13 @@ pub fn Portfolio.value(self, prices: Prices, policy: Policy) -> Valuation {
   @value_by(policy, symbol => prices.get(symbol))
 }
 
+// `market` has the trade's security at the trade's price, and every other at its last close.
+pub spec fn is_market_at(trade: Trade, market: Prices, prices: Prices) -> Bool {
+  every symbol: Text {
+    market.get(symbol) == if symbol == trade.symbol { trade.price } else { prices.get(symbol) }
+  }
+}
+
 // The value if one security were at the price of a trade, and not at its last close.
 pub fn Portfolio.value_at_trade(self, trade: Trade, prices: Prices, policy: Policy) -> Valuation {
   @value_by(policy, symbol => if symbol == trade.symbol { trade.price } else { prices.get(symbol) })

@@ -7,7 +7,7 @@ import ./account { Account, Change, tells }
 import ./actions { Action, Refusal }
 import ./book { Book }
 import ./calls { Call, shares_out }
-import ./portfolio { Prices, relief_is_exact, same_prices_same_value }
+import ./portfolio { Prices, is_market_at, relief_is_exact, same_prices_same_value }
 import ./report { statement }
 
 // What a client is credited with isn't called for again. After any actions, and a close on that or
@@ -45,6 +45,28 @@ pub fn credit_is_not_called_again(
     book.policy,
   )
   proof_only(paid + owed(book, client) <= at_first + added)
+}
+
+// A fall in price that's been called for isn't charged to a sale as well, whatever the closes in
+// between were. At the price that a sale fetched, take what was called for or missing. Afterward,
+// the calls ask for no more than the sale left of that.
+pub fn called_fall_is_not_charged_again(
+  take book: Book,
+  client: Str,
+  sale: Action,
+  market: Prices,
+) -> ProofOnly<Bool> {
+  proved require sale is :sell(trade) | :sell_pledged(trade)
+    and is_market_at(trade, market, book.prices)
+    and book.prices.get(trade.symbol) is some(last)
+    and trade.price <= last
+  claim result
+
+  spec missing = account_of(book, client).portfolio.missing(market, book.policy)
+  spec at_first = max(owed(book, client), missing)
+  _ = book.act(client, sale) catch _ { return proof_only(true) }
+  spec made_good = missing - account_of(book, client).portfolio.missing(market, book.policy)
+  proof_only(owed(book, client) <= max(at_first - made_good, 0))
 }
 
 // A second close at unchanged prices, on that or a later day, does nothing to any call.
