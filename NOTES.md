@@ -8,7 +8,8 @@ SPEC.md leaves these open. Each has the answer that the program gives today.
   There are no short positions, interest, fees or stock splits.
 - **What is a sale worth against a call?** What it takes off the shortfall, at the price that it
   really fetched. At the last closing price, that's the restore ratio's share of the proceeds. A
-  gain or a loss since that close is added in full, since it's now cash.
+  gain or a loss since that close is added in full, since it's now cash. But so far as a loss only
+  undoes a recovery that the calls weren't credited with, it's already called for and isn't charged.
 - **How far must prices recover,** where the policy lets that cancel calls? All the way to the
   restore ratio, at a close. A partial recovery changes no call.
 - **Does the oldest call come first even if a newer one is due sooner?** Yes, and for sales too. So

@@ -82,6 +82,9 @@ several calls of the library are in [proved.stet](src/margin/proved.stet).
 - What was credited isn't called for again. After any actions by a client and a close at unchanged
   prices, what they were credited and what they still owe come to no more than they owed or lacked
   at first, plus whatever the actions themselves added to the shortfall, as a sale at a loss can.
+- A fall that's been called for isn't charged to a sale as well. After a sale at or below the last
+  close, the calls ask for no more than was owed or missing at the sale's price, less what the sale
+  took off the shortfall at that price.
 - A second close at unchanged prices, with no action in between, opens and cancels nothing.
 
 **Closes**
@@ -95,7 +98,8 @@ several calls of the library are in [proved.stet](src/margin/proved.stet).
 
 **Credits**
 - An action's credits add up to exactly what it took off the shortfall at the book's prices, or to
-  what was owed if that's less. A cash deposit counts yen for yen.
+  what was owed if that's less. A cash deposit counts yen for yen. A sale below the last close gets
+  up to what it took off at its own price, so long as the calls still ask for the whole shortfall.
 - Each call, oldest first, gets what it's owed or all that's left. Each credit names its call, what
   that call got, and what it's still owed.
 - A portfolio's value is the sum of its holdings, rounded as NOTES.md says. An action moves just the
@@ -106,9 +110,9 @@ several calls of the library are in [proved.stet](src/margin/proved.stet).
 - A client is restricted just when a call is overdue, or enough late calls fell due within the
   policy's span and the restriction hasn't run out. So one whose calls were all on time never is.
 - A restricted client can't buy. A purchase, withdrawal or release is accepted only if no call is
-  open and it leaves the initial ratio at the last close. A deposit, a pledge of a priced and
-  accepted security, or a sale of shares that the client has is refused only if an amount would be
-  too large.
+  open and it leaves the initial ratio at the last close, and for a purchase at its own price too. A
+  deposit, a pledge of a priced and accepted security, or a sale of shares that the client has is
+  refused only if an amount would be too large.
 - A close fails only if an amount would be too large, or a deadline would be after the year 9999.
 - A refused action or a failed close changes nothing, and an action changes no other client's
   account.
@@ -130,8 +134,8 @@ above 10^18 yen, or a number of shares that doesn't fit in 64 bits.
 
 ## What's only tested
 
-- That a purchase is also valued at its own price, and which reason a refusal gives. These are
-  compared with a plain model on random histories, as are the calls, credits, notices and standings.
+- Which reason a refusal gives. That's compared with a plain model on random histories, as are the
+  calls, credits, notices and standings. An unpriced security and too large an amount have examples.
   The histories have prices from under a yen to hundreds, closes that leave securities out, and
   policies with and without an urgent rule. In them, each reported way is followed too.
 - That a statement lists a pledge or a sale for every holding that could serve.

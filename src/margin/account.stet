@@ -1,6 +1,6 @@
 // One client's account: what a close does to its calls, and what an action is worth against them.
 import time { Date }
-import ./actions { Action, Refusal }
+import ./actions { Action, Refusal, Trade }
 import ./calls {
   Call, Credit, Ledger, cancels_nothing, cancels_open_calls, is_new, is_oldest_first, itemizes,
   shares_out,
@@ -104,7 +104,7 @@ pub spec fn tells(change: Change?, before: [Call], after: [Call]) -> Bool {
 }
 
 // Takes an action, and credits the calls with what it took off the shortfall. So whatever is
-// credited has left the shortfall, and the next close can't demand it again.
+// credited is no longer missing, and the next close can't demand it again.
 internal fn Account.act(
   edit self,
   action: Action,
@@ -150,9 +150,24 @@ internal fn Account.act(
     fail Refusal.below_initial_ratio
   }
 
-  relief = before.shortfall(policy.restore_ratio) - after.shortfall(policy.restore_ratio)
+  still_missing = after.shortfall(policy.restore_ratio)
+  var earned = before.shortfall(policy.restore_ratio) - still_missing
+
+  // After a recovery, the calls ask for more than is missing. So far as a sale's loss only undoes
+  // that recovery, it's been called for already, and mustn't be taken off the credit too.
+  if sale_below_close(action, prices) is some(trade) {
+    at_own_price = @portfolio.value_at_trade(trade, prices, policy).shortfall(policy.restore_ratio)
+      - next.value_at_trade(trade, prices, policy).shortfall(policy.restore_ratio)
+    earned = max(earned, min(at_own_price, @ledger.owed() - still_missing))
+  }
+
   @portfolio = next
-  @ledger.credit(max(relief, 0), today)
+  @ledger.credit(max(earned, 0), today)
+}
+
+fn sale_below_close(action: Action, prices: Prices) -> Trade? {
+  :sell(trade) | :sell_pledged(trade) = action else return none
+  if trade.price < try prices.get(trade.symbol) { trade } else { none }
 }
 
 // A deposit or a sale is taken whenever it can be settled and valued. Any other action also has to
@@ -180,7 +195,9 @@ pub spec fn Account.allows(
     }
 }
 
-// The action is settled, and what it took off the shortfall is shared out among the calls.
+// The action is settled, and what it took off the shortfall is shared out among the calls. A sale
+// below the last close counts for up to what it took off at its own price, so long as that leaves
+// the calls asking for all that's missing at the last close.
 pub spec fn follows_action(
   was: Account,
   now: Account,
@@ -195,11 +212,34 @@ pub spec fn follows_action(
     and was.portfolio.value(prices, policy) returns before
     and now.portfolio.value(prices, policy) returns after
     and {
-      taken_off = before.shortfall(policy.restore_ratio) - after.shortfall(policy.restore_ratio)
-      credits.sum(credit => credit.yen) == min(max(taken_off, 0), was.ledger.unmet())
-        and shares_out(was.ledger.calls, now.ledger.calls, taken_off, today)
-        and itemizes(credits, was.ledger.calls, now.ledger.calls)
+      ratio = policy.restore_ratio
+      taken_off = before.shortfall(ratio) - after.shortfall(ratio)
+      if action is :sell(trade) | :sell_pledged(trade)
+          and prices.get(trade.symbol) is some(last)
+          and trade.price < last {
+        was.portfolio.value_at_trade(trade, prices, policy) returns unsold
+          and now.portfolio.value_at_trade(trade, prices, policy) returns sold
+          and {
+            at_own_price = unsold.shortfall(ratio) - sold.shortfall(ratio)
+            most = was.ledger.unmet() - after.shortfall(ratio)
+            is_credited(max(taken_off, min(at_own_price, most)), was, now, credits, today)
+          }
+      } else {
+        is_credited(taken_off, was, now, credits, today)
+      }
     }
+}
+
+spec fn is_credited(
+  amount: Int,
+  was: Account,
+  now: Account,
+  credits: [Credit],
+  today: Date,
+) -> Bool {
+  credits.sum(credit => credit.yen) == min(max(amount, 0), was.ledger.unmet())
+    and shares_out(was.ledger.calls, now.ledger.calls, amount, today)
+    and itemizes(credits, was.ledger.calls, now.ledger.calls)
 }
 
 // The credits come to exactly what the calls have gained, and to what's no longer owed.

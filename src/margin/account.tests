@@ -83,6 +83,15 @@ test "a sale meets its call even if the price rose and fell back in between" {
   expect account.act_at(6, rebound, :sell(trade("AUTO", 334, 750))) == [75_000]
 }
 
+test "after a recovery, a sale is worth no more than at its own price, and a new loss counts" {
+  var account = called_twice()
+  account.close_at(6, 701)
+  expect account.act_at(7, 701, :sell(trade("AUTO", 100, 700))) == [21_000]
+
+  // The 900 shares that are left have recovered by 630 yen, which covers that much of 1,400.
+  expect account.act_at(7, 701, :sell(trade("AUTO", 100, 681))) == [20_430 - 1400 + 630]
+}
+
 test "nothing can be bought or taken out during a call, so it can't be met by a round trip" {
   var account = called_twice()
   _ = account.act_at(6, 2000, :pledge(lot("BANK", 1)))

@@ -95,7 +95,7 @@ pub fn Model.act(edit self, action: Action) -> List<Credit> {
   if @refusal(action, next) is some(refusal) { fail refusal }
 
   var credits = List<Credit>()
-  var left = @missing(@policy.restore_ratio.units) - next.missing(@policy.restore_ratio.units)
+  var left = @earned(action, next)
   while left > 0 and next.debts.size > 0 {
     Debt { number, owed, .. } = next.debts[0]
     paid = min(left, owed)
@@ -108,6 +108,21 @@ pub fn Model.act(edit self, action: Action) -> List<Credit> {
 
   self = next
   credits
+}
+
+// Whatever a recovery has left the calls asking for beyond the shortfall absorbs a sale's loss.
+fn Model.earned(self, action: Action, take next: Model) -> Int {
+  ratio = @policy.restore_ratio.units
+  at_close = @missing(ratio) - next.missing(ratio)
+  :sell(trade) | :sell_pledged(trade) = action else return at_close
+  if trade.price.units >= @prices[trade.symbol] { return at_close }
+
+  var unsold = copy self
+  unsold.prices[trade.symbol] = trade.price.units
+  next.prices[trade.symbol] = trade.price.units
+  loss = unsold.missing(ratio) - next.missing(ratio) - at_close
+  recovered = @debts.sum(debt => debt.owed) - @missing(ratio)
+  at_close + max(min(loss, recovered), 0)
 }
 
 fn Model.refusal(self, action: Action, take next: Model) -> Refusal? {

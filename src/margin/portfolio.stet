@@ -97,6 +97,24 @@ pub spec fn is_market_at(trade: Trade, market: Prices, prices: Prices) -> Bool {
 
 // The value if one security were at the price of a trade, and not at its last close.
 pub fn Portfolio.value_at_trade(self, trade: Trade, prices: Prices, policy: Policy) -> Valuation {
+  claim if succeeds {
+    every market: Prices {
+      if is_market_at(trade, market, prices) {
+        result.cash == @cash
+          and result.positions == positions_value(@positions, market)
+          and result.pledged == pledges_value(@pledged, market, policy)
+      }
+    }
+  }
+
+  // A fall in price can't leave a portfolio without a value.
+  claim if @is_priced(prices, policy)
+      and @is_within_limit(prices, policy)
+      and prices.get(trade.symbol) is some(last)
+      and trade.price <= last {
+    succeeds
+  }
+
   @value_by(policy, symbol => if symbol == trade.symbol { trade.price } else { prices.get(symbol) })
 }
 
@@ -313,4 +331,19 @@ pub proof fn same_prices_same_value(portfolio: Portfolio, a: Prices, b: Prices, 
 
   claim positions_value(portfolio.positions, a) == positions_value(portfolio.positions, b)
   claim pledges_value(portfolio.pledged, a, policy) == pledges_value(portfolio.pledged, b, policy)
+}
+
+pub proof fn lower_prices_leave_more_missing(
+  portfolio: Portfolio,
+  low: Prices,
+  high: Prices,
+  policy: Policy,
+) {
+  require every symbol: Text { (low.get(symbol) else 0) <= (high.get(symbol) else 0) }
+
+  claim portfolio.missing(low, policy) >= portfolio.missing(high, policy)
+
+  prove positions_value(portfolio.positions, low) <= positions_value(portfolio.positions, high)
+  prove pledges_value(portfolio.pledged, low, policy)
+    <= pledges_value(portfolio.pledged, high, policy)
 }

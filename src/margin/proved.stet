@@ -7,8 +7,11 @@ import ./account { Account, Change, tells }
 import ./actions { Action, Refusal }
 import ./book { Book }
 import ./calls { Call, shares_out }
-import ./portfolio { Prices, is_market_at, relief_is_exact, same_prices_same_value }
+import ./portfolio {
+  Prices, is_market_at, lower_prices_leave_more_missing, relief_is_exact, same_prices_same_value,
+}
 import ./report { statement }
+import ./ways { is_at_close }
 
 // What a client is credited with isn't called for again. After any actions, and a close on that or
 // a later day at unchanged prices, what they've paid and what they still owe come to no more than
@@ -65,6 +68,12 @@ pub fn called_fall_is_not_charged_again(
   spec missing = account_of(book, client).portfolio.missing(market, book.policy)
   spec at_first = max(owed(book, client), missing)
   _ = book.act(client, sale) catch _ { return proof_only(true) }
+  proof lower_prices_leave_more_missing(
+    account_of(book, client).portfolio,
+    market,
+    book.prices,
+    book.policy,
+  )
   spec made_good = missing - account_of(book, client).portfolio.missing(market, book.policy)
   proof_only(owed(book, client) <= max(at_first - made_good, 0))
 }

@@ -37,7 +37,7 @@ pub spec fn is_just_enough(
     }
 }
 
-spec fn is_at_close(action: Action, prices: Prices) -> Bool {
+pub spec fn is_at_close(action: Action, prices: Prices) -> Bool {
   if action is :sell(trade) | :sell_pledged(trade) { prices.get(trade.symbol) == trade.price }
 }
 

@@ -10,6 +10,7 @@ fn pay_toward(edit book: Book, client: Str, action: Action, at: Int) {
   proved require 0 <= at < calls_of(book, client).size
     and calls_of(book, client)[at].status is :open
   proved require account_of(book, client).portfolio.can_offer(action, book.prices, book.policy)
+  proved require is_at_close(action, book.prices)
 
   claim if fails { fails Refusal.too_large }
   claim book.today == (old book).today
