@@ -138,7 +138,8 @@ above 10^18 yen, or a number of shares that doesn't fit in 64 bits.
   calls, credits, notices and standings. An unpriced security and too large an amount have examples.
   The histories have prices from under a yen to hundreds, closes that leave securities out, and
   policies with and without an urgent rule. In them, each reported way is followed too.
-- That a statement lists a pledge or a sale for every holding that could serve.
+- That a statement lists a pledge or a sale for every holding that could serve, and the last step of
+  `each_statement`, which passes a statement to the caller. Both are checked in those histories.
 - The whole command: reading the policy and the journal, passing them to the library, and the words
   and numbers that it prints. It's tested by examples, and on a year of closes for 10,000 clients.
 

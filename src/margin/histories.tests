@@ -8,7 +8,7 @@ import ./model { Debt, Model, News }
 import ./money { Price, Ratio }
 import ./policy { Policy, RestrictionRule, UrgentRule }
 import ./portfolio { Prices }
-import ./report { Statement, statement }
+import ./report { Statement, each_statement, statement }
 import ./samples { january, lot, trade }
 import ./ways { Way }
 
@@ -190,6 +190,51 @@ test "each reported way meets its call, with nothing to spare and no second dema
 // Whether a close at unchanged prices would open no call for the client.
 fn calls_nothing_more(take book: Book, client: Str) -> Bool {
   not book.close(Map()).any(notice => notice.client == client and notice.change is :opened(_))
+}
+
+// What a way begins with, whatever the amount.
+fn kind_of(action: Action) -> Text {
+  match action {
+    :deposit(_) => "deposit"
+    :pledge(lot) => "pledge {lot.symbol}"
+    :sell(trade) => "sell {trade.symbol}"
+    :sell_pledged(trade) => "sell pledged {trade.symbol}"
+    else => panic("nothing else meets a call")
+  }
+}
+
+test "a statement lists a pledge and a sale of every holding that would earn anything" {
+  run_history(each(Market.all), each(0..30), (book, found, _) => {
+    if found.open_calls.is_empty() { return }
+    account = book.accounts[found.client]
+    var offers: List<Action> = [:deposit(1)]
+    for symbol in Set.of(account.portfolio.positions.keys() + account.portfolio.pledged.keys()) {
+      if book.policy.collateral_discounts.has(symbol) {
+        offers.push(:pledge(lot(symbol, 1_000_000)))
+      }
+    }
+
+    for symbol, shares in account.portfolio.positions {
+      offers.push(:sell(trade(symbol, shares, book.prices[symbol])))
+    }
+
+    for symbol, shares in account.portfolio.pledged {
+      offers.push(:sell_pledged(trade(symbol, shares, book.prices[symbol])))
+    }
+
+    offers.retain(offer => owed_after(book, found.client, offer) < account.ledger.owed())
+    for open in found.open_calls {
+      expect open.ways.map(way => kind_of(way[0])).sorted() == offers.map(kind_of).sorted()
+    }
+  })
+}
+
+test "the whole report has each client's statement once" {
+  run_history(each(Market.all), each(0..10), (book, found, _) => {
+    var theirs = List<Statement>()
+    each_statement(book, one => if one.client == found.client { theirs.push(one) })
+    expect theirs == [found]
+  })
 }
 
 // Sales of a third of each holding, at a little and a lot below the last close.
