@@ -140,6 +140,7 @@ above 10^18 yen, or a number of shares that doesn't fit in 64 bits.
   policies with and without an urgent rule. In them, each reported way is followed too.
 - That a statement lists a pledge or a sale for every holding that could serve, and the last step of
   `each_statement`, which passes a statement to the caller. Both are checked in those histories.
+- That nothing panics, on random amounts, prices and ratios up to the limits of their types.
 - The whole command: reading the policy and the journal, passing them to the library, and the words
   and numbers that it prints. It's tested by examples, and on a year of closes for 10,000 clients.
 
