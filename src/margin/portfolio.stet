@@ -30,7 +30,11 @@ pub fn Valuation.shortfall(self, ratio: Ratio) -> Int {
   portion(@positions, ratio) - @collateral()
 }
 
-pub fn Valuation.is_below(self, ratio: Ratio) -> Bool { @shortfall(ratio) > 0 }
+pub fn Valuation.is_below(self, ratio: Ratio) -> Bool {
+  claim result == ((@cash + @positions + @pledged) * 10_000 < @positions * ratio.units)
+
+  @shortfall(ratio) > 0
+}
 
 pub spec fn held(holdings: Holdings, symbol: Str) -> Int { holdings.get(symbol) else 0 }
 
