@@ -10,11 +10,26 @@ SPEC.md leaves these open. Each has the answer that the program gives today.
   really fetched. At the last closing price, that's the restore ratio's share of the proceeds. A
   gain or a loss since that close is added in full, since it's now cash. But so far as a loss only
   undoes a recovery that the calls weren't credited with, it's already called for and isn't charged.
+- **Is a gain on a sale a price recovery?** No, so it counts even where a recovery cancels nothing.
+  After a close at 750, 158 shares sold at 1,000 earn 75,050 yen. After a close at 1,000, they earn
+  47,400. The alternative is to credit only the restore ratio's share of the proceeds, always.
+- **Does a call outlive the holdings?** Yes, what selling everything doesn't credit is still owed.
+  After a recovery, a client can be left with cash, no loan and no shares, and still be
+  late, restricted and unable to withdraw. The alternative is to end the calls once nothing is lent.
+- **Should a purchase below the last close count as a gain until the next one?** It does, for
+  withdrawals and for purchases of other securities. After a close at 1,000, a client can deposit
+  200,000 yen, buy 1,000 shares at 500 and withdraw 300,000. The alternative is to value new shares
+  at the lower of the two prices until the next close.
+- **Is the smallest sale the one to report?** It's what is reported. Where a price has a fraction
+  and each share earns under a yen, a slightly larger sale can earn a yen less and leave the call
+  open. The alternative is to report a sale beyond which every larger one is enough too.
 - **How far must prices recover,** where the policy lets that cancel calls? All the way to the
   restore ratio, at a close. A partial recovery changes no call.
 - **Does the oldest call come first even if a newer one is due sooner?** Yes, and for sales too. So
   meeting an urgent call takes meeting every older one.
-- **Are overlapping late calls one late response or several?** Each call counts, once.
+- **Are overlapping late calls one late response or several?** Each call counts, once. While an
+  account is below the maintenance ratio, any further fall opens another call. So one late deposit
+  can meet calls for 75,000 and 700 yen, and be two late responses.
 - **Can the policy change?** Not within one book. Replaying a journal under an edited policy applies
   the edit to the past too.
 
@@ -36,18 +51,16 @@ SPEC.md leaves these open. Each has the answer that the program gives today.
 - A purchase has to leave the initial ratio both at the last close and at its own price.
 - A withdrawal may borrow from the firm, as far as the initial ratio allows.
 - What's deposited beyond the open calls stays as collateral, and isn't credited to a later call.
-- A call can outlive the holdings. What selling everything doesn't credit is still owed.
 - The library never sells anything. The back office records a forced sale as an ordinary sale.
 - A security can't be bought or pledged until it has had a closing price, and keeps its last price
   when a close leaves it out.
 - A close may come on any date, and more than once. A corrected price is treated as a price move.
 - Entries of one date apply in the order given.
 - The ways to meet a call assume the last closing prices, and count single shares, not board lots.
-- A reported sale is the smallest that's enough. Where a price has a fraction, rounding can make a
-  slightly larger sale earn a yen less, and so leave the call open.
 - Pledges are suggested only for securities that the client already has. The library's
   `ways.pledge_to_meet` answers for any other.
 - Prices and ratios have up to four decimal places. Each holding's value, its discounted value and
-  each trade's amount round down to a yen, and the required collateral rounds up.
+  each trade's amount round down to a yen, and the required collateral rounds up. So even at the
+  closing price, a sale can lose the client a yen, and a purchase can gain them one.
 - An action is refused, and a close fails whole, if an amount would be above 10^18 yen.
 - Client names and symbols are compared exactly as they're written.

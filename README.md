@@ -39,8 +39,8 @@ and an `action`. Dates can't go back. The actions are `deposit` and `withdraw` (
 
 ## The library
 
-It's in src/margin/, and uses no clock or files. This program, saved in src/, prints
-`ann owes 75000 by 2027-01-06`:
+It's in src/margin/, and uses no clock or files. It's imported by its path, and isn't a package that
+`stet add` takes. This program, saved in src/, prints `ann owes 75000 by 2027-01-06`:
 
 ```stet
 import time { Date }

@@ -1,4 +1,4 @@
-// Amounts, prices and ratios. Every rounding to whole yen is here, and none overstates collateral.
+// Amounts, prices and ratios. Every rounding to whole yen is here.
 
 // With this limit, a few amounts can be added up within 64 bits.
 pub const max_yen = 1_000_000_000_000_000_000
