@@ -1,5 +1,7 @@
 // These tests run the real main on a simulated machine.
 import server/scenarios { CommandResult, run_command, write_file }
+import ./margin/actions { Action }
+import ./margin/samples { lot, trade }
 
 const policy_json: [u8] = embed "../sample/policy.json"
 const journal_lines: [u8] = embed "../sample/journal.jsonl"
@@ -80,5 +82,91 @@ test "input that can't be used prints no report" with scenarios {
 test "an empty journal" with scenarios {
   with_samples(() => {
     expect run_command("policy", input: "") == CommandResult { stdout: "The journal is empty.\n" }
+  })
+}
+
+fn close_line(day: Int, prices: Str) -> Text {
+  "\{\"date\":\"2027-01-{day.zero_pad(2)}\",\"close\":\{{prices}}}"
+}
+
+fn action_line(day: Int, client: Str, action: Action) -> Text {
+  "\{\"date\":\"2027-01-{day.zero_pad(2)}\",\"client\":\"{client}\",\"action\":{json.encode(action)}}"
+}
+
+// Runs a journal that begins with a close of AUTO at 1,000 and BANK at 500.
+fn run_after_close(lines: [Text], options: Str = "") -> CommandResult {
+  first = close_line(4, `"AUTO":1000,"BANK":500`)
+  run_command("policy {options}", input: "{first}\n{lines.join("\n")}\n")
+}
+
+fn printed(exit_code: u8, report: Str) -> CommandResult {
+  CommandResult { exit_code, stdout: "{report}\n" }
+}
+
+const below_initial = "it would leave the account below the initial ratio"
+
+test "a purchase below the last close is no gain to withdraw or to buy with" with scenarios {
+  with_samples(() => {
+    result = run_after_close([
+      action_line(5, "ann", :deposit(200_000)),
+      action_line(5, "ann", :buy(trade("AUTO", 1000, 500))),
+      action_line(5, "ann", :withdraw(300_000)),
+      action_line(5, "ann", :buy(trade("BANK", 1, 500))),
+    ])
+    expect result == printed(1, """
+      2027-01-05 ann: REFUSED to withdraw 300,000 yen: {below_initial}
+      2027-01-05 ann: REFUSED to buy 1 x BANK at 500: {below_initial}
+
+      Accounts on 2027-01-05
+      ann: not restricted
+        collateral 700,000 yen, positions 1,000,000 yen
+      """)
+  })
+}
+
+test "a price that was paid binds that client alone, until a close gives another" with scenarios {
+  with_samples(() => {
+    result = run_after_close([
+      action_line(5, "ann", :deposit(250_000)),
+      action_line(5, "ann", :buy(trade("AUTO", 1000, 500))),
+      action_line(5, "ben", :deposit(50_000)),
+      action_line(5, "ben", :buy(trade("AUTO", 100, 1000))),
+      action_line(5, "ben", :buy(trade("AUTO", 1, 100))),
+      action_line(5, "ben", :withdraw(10_000)),
+      close_line(5, `"BANK":500`),
+      action_line(6, "ann", :withdraw(50_001)),
+      action_line(6, "ann", :withdraw(50_000)),
+      close_line(6, `"AUTO":1000`),
+      action_line(7, "ann", :withdraw(300_000)),
+    ])
+    expect result == printed(1, """
+      2027-01-05 ben: REFUSED to buy 1 x AUTO at 100: {below_initial}
+      2027-01-06 ann: REFUSED to withdraw 50,001 yen: {below_initial}
+
+      Accounts on 2027-01-07
+      ann: not restricted
+        collateral 400,000 yen, positions 1,000,000 yen
+      ben: not restricted
+        collateral 40,000 yen, positions 100,000 yen
+      """)
+  })
+}
+
+test "the lowest price that was paid goes for pledged shares too" with scenarios {
+  with_samples(() => {
+    result = run_after_close([
+      action_line(5, "ann", :pledge(lot("BANK", 1000))),
+      action_line(5, "ann", :buy(trade("BANK", 500, 400))),
+      action_line(5, "ann", :buy(trade("BANK", 500, 464))),
+      action_line(5, "ann", :release(lot("BANK", 401))),
+      action_line(5, "ann", :release(lot("BANK", 400))),
+    ])
+    expect result == printed(1, """
+      2027-01-05 ann: REFUSED to release 401 x BANK: {below_initial}
+
+      Accounts on 2027-01-05
+      ann: not restricted
+        collateral 308,000 yen, positions 500,000 yen
+      """)
   })
 }
