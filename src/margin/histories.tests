@@ -114,8 +114,7 @@ fn news_of(change: Change) -> News {
 fn close_both(edit book: Book, edit models: List<Model>, prices: Prices) {
   var expected = List<(Text, News)>()
   for who, edit model in models {
-    for symbol, price in prices { model.prices[symbol] = price.units }
-    if model.close() is some(news) { expected.push((clients[who], news)) }
+    if model.close(prices) is some(news) { expected.push((clients[who], news)) }
   }
 
   notices = book.close(prices).sorted_by(notice => notice.client[..])

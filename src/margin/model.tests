@@ -1,8 +1,9 @@
 // A slow, plain model of one account, which calls none of the library's functions. Where the
 // library works lateness out from a call's history, this counts it as each day begins.
 import time { Date }
-import ./actions { Action, Refusal }
+import ./actions { Action, Refusal, Trade }
 import ./calls { Credit, Status }
+import ./money { Price }
 import ./policy { Policy }
 
 pub data Debt { number: Int, owed: Int, due: Date, forced_selling_from: Date }
@@ -16,6 +17,7 @@ pub data Model {
   cash: Int = 0,
   positions: Map<Text, Int> = Map(),
   pledged: Map<Text, Int> = Map(),
+  purchases: List<Trade> = [],  // Each is kept until a close gives its security a price.
   debts: List<Debt> = [],
   statuses: List<Status> = [],  // Of every call that the client has had.
   missed: List<Date> = [],
@@ -62,7 +64,9 @@ pub fn Model.next_day(edit self) {
   @today = tomorrow(@today)
 }
 
-pub fn Model.close(edit self) -> News? {
+pub fn Model.close(edit self, closing: Map<Text, Price>) -> News? {
+  for symbol, price in closing { @prices[symbol] = price.units }
+  @purchases.retain(purchase => not closing.has(purchase.symbol))
   shortfall = @missing(@policy.restore_ratio.units)
   if shortfall <= 0 and @policy.recovery_cancels_calls and @debts.size > 0 {
     for debt in @debts { @statuses[debt.number - 1] = :canceled(@today) }
@@ -134,9 +138,13 @@ fn Model.refusal(self, action: Action, take next: Model) -> Refusal? {
     return :not_collateral
   }
 
-  if adds_risk and next.missing(@policy.initial_ratio.units) > 0 { return :below_initial_ratio }
-  :buy(trade) = action else return none
-  next.prices[trade.symbol] = trade.price.units
+  if not adds_risk { return none }
+  for symbol, edit price in next.prices {
+    for purchase in next.purchases {
+      if purchase.symbol == symbol { price = min(price, purchase.price.units) }
+    }
+  }
+
   if next.missing(@policy.initial_ratio.units) > 0 { :below_initial_ratio } else { none }
 }
 
@@ -151,7 +159,11 @@ fn Model.settle(edit self, action: Action) {
     :sell_pledged(trade) => @pledged.get_or_insert(trade.symbol, 0) -= trade.shares
   }
 
-  if action is :buy(trade) { @cash -= trade.shares * trade.price.units / 10_000 }
+  if action is :buy(trade) {
+    @cash -= trade.shares * trade.price.units / 10_000
+    @purchases.push(trade)
+  }
+
   if action is :sell(trade) | :sell_pledged(trade) {
     @cash += trade.shares * trade.price.units / 10_000
   }

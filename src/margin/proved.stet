@@ -110,6 +110,41 @@ pub fn second_close_asks_nothing(
   proof_only(if repeats_prices(second, closed) { notices.is_empty() })
 }
 
+pub type Step = advance_to(Date) | close(Prices) | act(client: Text, action: Action)
+
+// The firm lends nothing against a gain that no close has shown. Whatever the back office and the
+// clients do, each purchase, withdrawal or release that's accepted leaves the initial ratio even if
+// every security is worth only the least that the client has paid for it since its last close.
+pub fn paper_gain_is_not_lent_on(take book: Book, client: Str, steps: [Step]) -> ProofOnly<Bool> {
+  claim result
+
+  var lowest = copy book.prices
+  for step in steps {
+    match step {
+      :advance_to(date) => book.advance_to(date) catch _ {}
+      :close(closing) => {
+        _ = book.close(closing) catch _ { continue }
+        for symbol, price in closing { lowest[symbol] = price }
+      }
+      :act(who, action) => {
+        _ = book.act(who, action) catch _ { continue }
+        if who != client or action is not :buy(_) | :withdraw(_) | :release(_) { continue }
+        if action is :buy(trade) and lowest.get(trade.symbol) is some(least) {
+          lowest[trade.symbol] = min(least, trade.price)
+        }
+
+        value = book.accounts[client].portfolio.value(lowest, book.policy) catch _ {
+          return proof_only(false)
+        }
+
+        if value.is_below(book.policy.initial_ratio) { return proof_only(false) }
+      }
+    }
+  }
+
+  proof_only(true)
+}
+
 // A client who takes any way in their statement has met that call today, and every older one. It
 // can't be refused, unless it would take an amount past 10^18 yen.
 pub fn reported_way_meets_the_call(
