@@ -16,10 +16,6 @@ SPEC.md leaves these open. Each has the answer that the program gives today.
 - **Does a call outlive the holdings?** Yes, what selling everything doesn't credit is still owed.
   After a recovery, a client can be left with cash, no loan and no shares, and still be
   late, restricted and unable to withdraw. The alternative is to end the calls once nothing is lent.
-- **Should a purchase below the last close count as a gain until the next one?** It does, for
-  withdrawals and for purchases of other securities. After a close at 1,000, a client can deposit
-  200,000 yen, buy 1,000 shares at 500 and withdraw 300,000. The alternative is to value new shares
-  at the lower of the two prices until the next close.
 - **Is the smallest sale the one to report?** It's what is reported. Where a price has a fraction
   and each share earns under a yen, a slightly larger sale can earn a yen less and leave the call
   open. The alternative is to report a sale beyond which every larger one is enough too.
@@ -41,6 +37,7 @@ SPEC.md leaves these open. Each has the answer that the program gives today.
 5. A client who meets every call on time is never restricted, and a restricted client can't buy.
 6. Forced selling never begins until a call's deadline has passed.
 7. A client who does what the report says has met the call.
+8. Buying below the last close never lets a client borrow against a gain that no close has shown.
 
 ## Other rules
 - A call may be met until the end of its due date. From the next calendar day it's overdue, and it
@@ -48,7 +45,11 @@ SPEC.md leaves these open. Each has the answer that the program gives today.
 - A client is restricted while any call is overdue, as well as for repeated lateness. A restriction
   stops purchases only.
 - While any call is open, purchases, withdrawals and releases are refused.
-- A purchase has to leave the initial ratio both at the last close and at its own price.
+- A purchase, withdrawal or release has to leave the initial ratio with each security at the lowest
+  of its last close and every price that this client has paid for it since, counting the purchase in
+  hand. That price goes for all their shares of it, pledged ones too, until a close gives the
+  security a price. Selling the shares doesn't lift it, and a refused purchase sets none.
+- Calls, credits, ways and a statement's amounts take no account of the prices that were paid.
 - A withdrawal may borrow from the firm, as far as the initial ratio allows.
 - What's deposited beyond the open calls stays as collateral, and isn't credited to a later call.
 - The library never sells anything. The back office records a forced sale as an ordinary sale.

@@ -24,7 +24,7 @@ or sale is credited with what it takes off the shortfall.
 |-|-|
 | `maintenance_ratio` | If collateral is below this share of the positions at a close, a call opens for whatever part of the shortfall isn't called for yet |
 | `restore_ratio` | The ratio that calls ask for |
-| `initial_ratio` | The ratio that a purchase, withdrawal or release has to leave |
+| `initial_ratio` | The ratio that a purchase, withdrawal or release has to leave, with each security at the lowest of its last close and what the client has paid for it since |
 | `collateral_discounts` | The securities that may be pledged. At 0.2, one counts for 80% of its value. Optional |
 | `days_to_meet` | Business days from a call to its due date |
 | `urgent` | A shorter deadline for calls that open below a lower ratio. Optional |
@@ -110,8 +110,10 @@ several calls of the library are in [proved.stet](src/margin/proved.stet).
 - A client is restricted just when a call is overdue, or enough late calls fell due within the
   policy's span and the restriction hasn't run out. So one whose calls were all on time never is.
 - A restricted client can't buy. A purchase, withdrawal or release is accepted only if no call is
-  open and it leaves the initial ratio at the last close, and for a purchase at its own price too. A
-  deposit, a pledge of a priced and accepted security, or a sale of shares that the client has is
+  open and it leaves the initial ratio, with each security at the lowest of its last close and every
+  price that the client has paid for it since. So in no history is anything lent against a gain that
+  no close has shown. A price that was paid stops counting just when a close gives another.
+- A deposit, a pledge of a priced and accepted security, or a sale of shares that the client has is
   refused only if an amount would be too large.
 - A close fails only if an amount would be too large, or a deadline would be after the year 9999.
 - A refused action or a failed close changes nothing, and an action changes no other client's

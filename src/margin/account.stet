@@ -6,10 +6,15 @@ import ./calls {
   shares_out,
 }
 import ./policy { Deadlines, Policy }
-import ./portfolio { Portfolio, Prices, Valuation }
+import ./portfolio { Portfolio, Prices, Valuation, paid_after }
 import ./restrictions { Standing, is_on_time, restricts_on }
 
-pub type Account { pub readonly portfolio: Portfolio, pub readonly ledger: Ledger }
+pub type Account {
+  pub readonly portfolio: Portfolio,
+  pub readonly ledger: Ledger,
+  // The lowest price that the client has paid for each security since a close last gave it one.
+  pub readonly lowest_paid: Prices = Map(),
+}
 
 // What a close did. Canceled calls are shown as they were just before it.
 pub type Change = opened(Call) | canceled(List<Call>)
@@ -30,9 +35,11 @@ pub fn Account.standing(self, today: Date, policy: Policy) -> Standing {
   Standing.on(today, @ledger.calls, policy.restriction)
 }
 
-// Opens or cancels calls, given the portfolio's value at today's close.
+// Opens or cancels calls, given the portfolio's value at today's close. `closing` has just the
+// prices that this close gave.
 internal fn Account.close(
   edit self,
+  closing: Prices,
   valuation: Valuation,
   today: Date,
   deadlines: Deadlines,
@@ -44,7 +51,9 @@ internal fn Account.close(
   claim follows_close(old @ledger, @ledger, valuation, today, policy)
   claim tells(result, (old @ledger).calls, @ledger.calls)
   claim identical(@portfolio, old @portfolio)
+  claim forgets_closed(old @lowest_paid, @lowest_paid, closing)
 
+  @lowest_paid.retain((symbol, _) => not closing.has(symbol))
   shortfall = valuation.shortfall(policy.restore_ratio)
   if valuation.is_below(policy.maintenance_ratio) {
     is_urgent = policy.urgent is some(rule) and valuation.is_below(rule.below_ratio)
@@ -54,6 +63,13 @@ internal fn Account.close(
     :canceled(@ledger.cancel_open(today))
   } else {
     none
+  }
+}
+
+// What was paid for a security counts until a close gives it a price, and no longer.
+pub spec fn forgets_closed(before: Prices, after: Prices, closing: Prices) -> Bool {
+  every symbol: Text {
+    after.get(symbol) == if closing.has(symbol) { none } else { before.get(symbol) }
   }
 }
 
@@ -140,13 +156,11 @@ internal fn Account.act(
   next = @portfolio.after(action)
   before = @portfolio.value(prices, policy)
   after = next.value(prices, policy)
-  if not action.meets_calls() and after.is_below(policy.initial_ratio) {
-    fail Refusal.below_initial_ratio
-  }
 
-  // Otherwise shares that have fallen since the close would seem to pay for themselves.
-  if action is :buy(trade)
-      and next.value_at_trade(trade, prices, policy).is_below(policy.initial_ratio) {
+  // At the last close, shares that were bought for less would show a gain to borrow against.
+  if not action.meets_calls()
+      and next.value_at_lowest(action, @lowest_paid, prices, policy)
+        .is_below(policy.initial_ratio) {
     fail Refusal.below_initial_ratio
   }
 
@@ -161,6 +175,10 @@ internal fn Account.act(
     earned = max(earned, min(at_own_price, @ledger.owed() - still_missing))
   }
 
+  if action is :buy(trade) {
+    @lowest_paid[trade.symbol] = min(trade.price, @lowest_paid.get(trade.symbol) else trade.price)
+  }
+
   @portfolio = next
   @ledger.credit(max(earned, 0), today)
 }
@@ -171,7 +189,7 @@ fn sale_below_close(action: Action, prices: Prices) -> Trade? {
 }
 
 // A deposit or a sale is taken whenever it can be settled and valued. Any other action also has to
-// wait until no call is open, and leave the initial ratio.
+// wait until no call is open, and leave the initial ratio at the lowest prices.
 pub spec fn Account.allows(
   self,
   action: Action,
@@ -181,16 +199,15 @@ pub spec fn Account.allows(
 ) -> Bool {
   @portfolio.value(prices, policy) returns _
     and @portfolio.after(action) returns next
-    and next.value(prices, policy) returns value
+    and next.value(prices, policy) returns _
     and {
-      is_covered = @ledger.unmet() == 0 and not value.is_below(policy.initial_ratio)
+      is_covered = @ledger.unmet() == 0
+        and next.value_at_lowest(action, @lowest_paid, prices, policy) returns value
+        and not value.is_below(policy.initial_ratio)
       match action {
         :deposit(_) | :pledge(_) | :sell(_) | :sell_pledged(_) => true
         :withdraw(_) | :release(_) => is_covered
-        :buy(trade) => is_covered
-          and not @standing(today, policy).is_restricted()
-          and next.value_at_trade(trade, prices, policy) returns at_trade
-          and not at_trade.is_below(policy.initial_ratio)
+        :buy(_) => is_covered and not @standing(today, policy).is_restricted()
       }
     }
 }
@@ -209,6 +226,9 @@ pub spec fn follows_action(
 ) -> Bool {
   was.portfolio.after(action) returns settled
     and identical(now.portfolio, settled)
+    and every symbol: Text {
+      now.lowest_paid.get(symbol) == paid_after(action, was.lowest_paid, symbol)
+    }
     and was.portfolio.value(prices, policy) returns before
     and now.portfolio.value(prices, policy) returns after
     and {

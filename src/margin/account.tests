@@ -5,7 +5,8 @@ const forgiving = Policy { ..sample_policy, recovery_cancels_calls: true }
 
 fn Account.close_at(edit self, day: Int, price: Price, policy: Policy = sample_policy) {
   deadlines = policy.deadlines(january(day)) else panic("2027 is in the calendar")
-  _ = @close(@portfolio.value(auto_at(price), policy), january(day), deadlines, policy)
+  prices = auto_at(price)
+  _ = @close(prices, @portfolio.value(prices, policy), january(day), deadlines, policy)
 }
 
 // Returns the amounts that were credited.
@@ -119,4 +120,23 @@ test "a purchase or a withdrawal has to leave the initial ratio" {
 test "shares that have fallen since the close don't pay for themselves" {
   var account = Account()
   expect account.act_at(4, 1000, :buy(trade("AUTO", 1000, 500))) fails :below_initial_ratio
+}
+
+test "a price that was paid outlasts the shares, and a price that a sale fetched doesn't count" {
+  var account = Account()
+  _ = account.act_at(4, 1000, :deposit(200_000))
+  _ = account.act_at(4, 1000, :buy(trade("AUTO", 2, 900)))
+  _ = account.act_at(4, 1000, :sell(trade("AUTO", 2, 100)))
+  _ = account.act_at(4, 1000, :buy(trade("AUTO", 100, 1000)))
+
+  // There's 98,400 yen in cash, and 60% of 100 shares at 900 may be borrowed.
+  expect account.act_at(4, 1000, :withdraw(152_401)) fails :below_initial_ratio
+  _ = account.act_at(4, 1000, :withdraw(152_400))
+}
+
+test "a purchase above the last close is valued at that close" {
+  var account = Account()
+  _ = account.act_at(4, 1000, :deposit(499))
+  expect account.act_at(4, 1000, :buy(trade("AUTO", 1, 1100))) fails :below_initial_ratio
+  _ = account.act_at(4, 1000, :buy(trade("AUTO", 1, 1099)))
 }

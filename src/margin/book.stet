@@ -1,7 +1,7 @@
 // The library's entry point: every client's account, under one policy and one set of prices.
 // It reads no clock and no files, so the caller says what day it is.
 import time { Date }
-import ./account { Account, Change, adds_up, follows_action, follows_close, tells }
+import ./account { Account, Change, adds_up, follows_action, follows_close, forgets_closed, tells }
 import ./actions { Action, Refusal }
 import ./calls { Credit, cancels_nothing, dates_each_end, is_oldest_first }
 import ./policy { Policy }
@@ -78,6 +78,7 @@ pub fn Book.close(edit self, closing: Prices) -> List<Notice> {
         and identical(now.portfolio, was.portfolio)
         and was.portfolio.value(@prices, @policy) returns value
         and follows_close(was.ledger, now.ledger, value, @today, @policy)
+        and forgets_closed(was.lowest_paid, now.lowest_paid, closing)
     }
   }
 
@@ -107,6 +108,10 @@ pub fn Book.close(edit self, closing: Prices) -> List<Notice> {
       )
     }
 
+    invariant every i in 0..at {
+      forgets_closed(before.value_at(i).lowest_paid, @accounts.value_at(i).lowest_paid, closing)
+    }
+
     invariant every i in 0..before.size {
       identical(before.value_at(i).portfolio, @accounts.value_at(i).portfolio)
     }
@@ -116,19 +121,20 @@ pub fn Book.close(edit self, closing: Prices) -> List<Notice> {
       any i in 0..at { before.key_at(i) == notice.client }
     }
 
-    change = @accounts.value_at(at).close(valuation, @today, deadlines, @policy) else continue
+    edit account = @accounts.value_at(at)
+    change = account.close(closing, valuation, @today, deadlines, @policy) else continue
     notices.push(Notice { client: @accounts.key_at(at), change })
   }
 
   notices
 }
 
-fn updated(last: Prices, closing: Prices) -> Prices {
+internal fn updated(last: Prices, closing: Prices) -> Prices {
   claim every symbol: Text {
     result.get(symbol) == (closing.get(symbol) else last.get(symbol))
   }
 
-  var prices = last
+  var prices = copy last
   for symbol, price in closing { prices[symbol] = price }
   prices
 }

@@ -122,6 +122,50 @@ pub fn Portfolio.value_at_trade(self, trade: Trade, prices: Prices, policy: Poli
   @value_by(policy, symbol => if symbol == trade.symbol { trade.price } else { prices.get(symbol) })
 }
 
+// The lowest price that will have been paid for a security once the action is taken, if any.
+pub spec fn paid_after(action: Action, paid: Prices, symbol: Str) -> Price? {
+  if action is :buy(trade) and trade.symbol == symbol {
+    min(trade.price, paid.get(symbol) else trade.price)
+  } else {
+    paid.get(symbol)
+  }
+}
+
+pub spec fn lowest_price(symbol: Str, action: Action, paid: Prices, prices: Prices) -> Price {
+  last = prices.get(symbol) else 0
+  min(last, paid_after(action, paid, symbol) else last)
+}
+
+// The value if no security were above its price in `paid`, or what the action would pay for it.
+pub fn Portfolio.value_at_lowest(
+  self,
+  action: Action,
+  paid: Prices,
+  prices: Prices,
+  policy: Policy,
+) -> Valuation {
+  claim if succeeds {
+    result.cash == @cash
+      and result.positions == @positions.entry_list()
+        .sum(each => yen_for(each.value, lowest_price(each.key, action, paid, prices)))
+      and result.pledged == @pledged.entry_list().sum(
+        each => after_discount(
+          yen_for(each.value, lowest_price(each.key, action, paid, prices)),
+          policy.collateral_discounts.get(each.key) else 1,
+        )
+      )
+  }
+
+  claim if @is_priced(prices, policy) and @is_within_limit(prices, policy) { succeeds }
+
+  @value_by(policy, symbol => {
+    var lowest = try prices.get(symbol)
+    if paid.get(symbol) is some(price) { lowest = min(lowest, price) }
+    if action is :buy(trade) and trade.symbol == symbol { lowest = min(lowest, trade.price) }
+    lowest
+  })
+}
+
 fn Portfolio.value_by(self, policy: Policy, price_of: fn(Str) -> Price?) -> Valuation {
   spec bought = @positions.entry_list().map(each => yen_for(each.value, price_of(each.key) else 0))
   spec lodged = @pledged.entry_list().map(
@@ -350,4 +394,37 @@ pub proof fn lower_prices_leave_more_missing(
   prove positions_value(portfolio.positions, low) <= positions_value(portfolio.positions, high)
   prove pledges_value(portfolio.pledged, low, policy)
     <= pledges_value(portfolio.pledged, high, policy)
+}
+
+// A portfolio that has a ratio at the lowest prices has it at any prices from there to the close.
+pub proof fn covered_at_higher_prices(
+  portfolio: Portfolio,
+  action: Action,
+  paid: Prices,
+  market: Prices,
+  prices: Prices,
+  policy: Policy,
+) {
+  require portfolio.is_priced(prices, policy), portfolio.is_within_limit(prices, policy)
+  require every symbol: Text {
+    market.has(symbol) == prices.has(symbol)
+      and lowest_price(symbol, action, paid, prices)
+        <= (market.get(symbol) else 0)
+        <= (prices.get(symbol) else 0)
+  }
+
+  claim portfolio.is_priced(market, policy), portfolio.is_within_limit(market, policy)
+  claim if portfolio.value_at_lowest(action, paid, prices, policy) returns low
+      and portfolio.value(market, policy) returns high
+      and not low.is_below(policy.initial_ratio) {
+    not high.is_below(policy.initial_ratio)
+  }
+
+  prove positions_value(portfolio.positions, market) <= positions_value(portfolio.positions, prices)
+  prove pledges_value(portfolio.pledged, market, policy)
+    <= pledges_value(portfolio.pledged, prices, policy)
+  prove if portfolio.value_at_lowest(action, paid, prices, policy) returns low {
+    low.positions <= positions_value(portfolio.positions, market)
+      and low.pledged <= pledges_value(portfolio.pledged, market, policy)
+  }
 }

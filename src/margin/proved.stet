@@ -5,10 +5,11 @@ part proofs/proved
 import time { Date }
 import ./account { Account, Change, tells }
 import ./actions { Action, Refusal }
-import ./book { Book }
+import ./book { Book, updated }
 import ./calls { Call, shares_out }
 import ./portfolio {
-  Prices, is_market_at, lower_prices_leave_more_missing, relief_is_exact, same_prices_same_value,
+  Prices, covered_at_higher_prices, is_market_at, lower_prices_leave_more_missing, relief_is_exact,
+  same_prices_same_value,
 }
 import ./report { statement }
 import ./ways { is_at_close }
@@ -120,19 +121,30 @@ pub fn paper_gain_is_not_lent_on(take book: Book, client: Str, steps: [Step]) ->
 
   var lowest = copy book.prices
   for step in steps {
+    invariant is_valued_no_higher(lowest, account_of(book, client).lowest_paid, book.prices)
+
     match step {
       :advance_to(date) => book.advance_to(date) catch _ {}
       :close(closing) => {
         _ = book.close(closing) catch _ { continue }
-        for symbol, price in closing { lowest[symbol] = price }
+        lowest = updated(lowest, closing)
       }
       :act(who, action) => {
+        spec paid = account_of(book, client).lowest_paid
         _ = book.act(who, action) catch _ { continue }
         if who != client or action is not :buy(_) | :withdraw(_) | :release(_) { continue }
         if action is :buy(trade) and lowest.get(trade.symbol) is some(least) {
           lowest[trade.symbol] = min(least, trade.price)
         }
 
+        proof covered_at_higher_prices(
+          account_of(book, client).portfolio,
+          action,
+          paid,
+          lowest,
+          book.prices,
+          book.policy,
+        )
         value = book.accounts[client].portfolio.value(lowest, book.policy) catch _ {
           return proof_only(false)
         }
@@ -177,6 +189,17 @@ spec fn is_met_on(day: Date, calls: [Call], at: Int) -> Bool {
   0 <= at < calls.size
     and calls[at].status == :met(day)
     and every older in 0..at { calls[older].status is not :open }
+}
+
+// `lowest` has each priced security at no less than the account does, and no more than its close.
+spec fn is_valued_no_higher(lowest: Prices, paid: Prices, prices: Prices) -> Bool {
+  every symbol: Text {
+    if prices.get(symbol) is some(last) {
+      lowest.get(symbol) is some(least) and min(last, paid.get(symbol) else last) <= least <= last
+    } else {
+      not lowest.has(symbol)
+    }
+  }
 }
 
 spec fn repeats_prices(closing: Prices, book: Book) -> Bool {
