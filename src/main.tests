@@ -1,6 +1,7 @@
 // These tests run the real main on a simulated machine.
 import server/scenarios { CommandResult, run_command, write_file }
 import ./margin/actions { Action }
+import ./margin/money { Price }
 import ./margin/samples { lot, trade }
 
 const policy_json: [u8] = embed "../sample/policy.json"
@@ -167,6 +168,67 @@ test "the lowest price that was paid goes for pledged shares too" with scenarios
       Accounts on 2027-01-05
       ann: not restricted
         collateral 308,000 yen, positions 500,000 yen
+      """)
+  })
+}
+
+// Ann is called for 404,000 yen, and then the price recovers.
+fn fall_and_recovery() -> List<Text> {
+  [
+    action_line(5, "ann", :deposit(400_000)),
+    action_line(5, "ann", :buy(trade("AUTO", 1000, 1000))),
+    close_line(5, `"AUTO":280`),
+    close_line(6, `"AUTO":1000`),
+  ]
+}
+
+// Ann borrows 1,000,000 yen against a pledge, is called twice, and sells her position at a price.
+fn sold_out_at(price: Price) -> List<Text> {
+  [
+    action_line(5, "ann", :pledge(lot("BANK", 1000))),
+    action_line(5, "ann", :buy(trade("AUTO", 1000, 1000))),
+    close_line(5, `"AUTO":400`),
+    close_line(6, `"AUTO":300`),
+    close_line(7, "\"AUTO\":{price}"),
+    action_line(7, "ann", :sell(trade("AUTO", 1000, price))),
+  ]
+}
+
+test "a sale that repays the loan ends the call, and frees the client's cash" with scenarios {
+  with_samples(() => {
+    lines = fall_and_recovery() + [
+      action_line(6, "ann", :sell(trade("AUTO", 1000, 1000))),
+      action_line(7, "ann", :withdraw(400_000)),
+    ]
+    expect run_after_close(lines, "--on 2027-01-08") == printed(0, """
+      2027-01-05 ann: call 1 opened for 404,000 yen, due 2027-01-06
+      2027-01-06 ann: sell 1,000 x AUTO at 1,000: 300,000 yen to call 1 (104,000 yen left)
+      2027-01-06 ann: call 1 ended by repayment, with 104,000 yen unmet
+
+      Accounts on 2027-01-08
+      ann: not restricted
+        collateral 0 yen, positions 0 yen
+      """)
+  })
+}
+
+test "the loan's last yen ends every call, and only an overdue one is late" with scenarios {
+  with_samples(() => {
+    lines =
+      sold_out_at(990) + [action_line(7, "ann", :deposit(9999)), action_line(7, "ann", :deposit(1))]
+    expect run_after_close(lines, "--on 2027-01-12") == printed(0, """
+      2027-01-05 ann: call 1 opened for 320,000 yen, due 2027-01-06
+      2027-01-06 ann: call 2 opened for 70,000 yen, due 2027-01-07
+      2027-01-07 ann: sell 1,000 x AUTO at 990: 297,000 yen to call 1 (23,000 yen left)
+      2027-01-07 ann: deposit 9,999 yen: 9,999 yen to call 1 (13,001 yen left)
+      2027-01-07 ann: deposit 1 yen: 1 yen to call 1 (13,000 yen left)
+      2027-01-07 ann: call 1 ended by repayment, with 13,000 yen unmet
+      2027-01-07 ann: call 2 ended by repayment, with 70,000 yen unmet
+
+      Accounts on 2027-01-12
+      ann: not restricted
+        collateral 400,000 yen, positions 0 yen
+        recent late calls: 1
       """)
   })
 }
