@@ -15,6 +15,8 @@ pub type Account {
   // The lowest price that the client has paid for each security since a close last gave it one.
   pub readonly lowest_paid: Prices = Map(),
 }
+  // No call stays open for a client with no positions and no loan.
+  claim if @portfolio.positions.is_empty() and @portfolio.cash >= 0 { @ledger.unmet() == 0 }
 
 // What a close did. Canceled calls are shown as they were just before it.
 pub type Change = opened(Call) | canceled(List<Call>)
@@ -45,6 +47,7 @@ internal fn Account.close(
   deadlines: Deadlines,
   policy: Policy,
 ) -> Change? {
+  proved require valuation.cash == @portfolio.cash
   proved require policy.sets(deadlines.usual, today, false)
   proved require policy.sets(deadlines.urgent, today, true)
 

@@ -15,11 +15,14 @@ import ./ways { Way }
 const clients: [Str; 2] = ["ann", "ben"]
 const symbols: [Str; 3] = ["AUTO", "BANK", "CHIP"]
 
-// Prices start at a few hundred yen, at a few yen, or below one. Cash amounts are to scale.
-table Market | divisor: Int {
-  ordinary   | 1
-  pennies    | 150
-  fractions  | 1000
+// Prices start at a few hundred yen, at a few yen, or below one. Cash amounts are to scale. In a
+// rout they swing further, and a client who has been called often sells a whole position.
+table Market | divisor: Int | is_rout: Bool {
+  ordinary   | 1            | false
+  pennies    | 150          | false
+  fractions  | 1000         | false
+  rout       | 1            | true
+  penny_rout | 150          | true
 }
 
 fn random_policy(edit rng: random.Rng) -> Policy {
@@ -48,6 +51,17 @@ fn moved(price: Price, edit rng: random.Rng) -> Price {
   Price.units(price.units * (84 + rng.below(31)) / 100)
 }
 
+fn swung(price: Price, edit rng: random.Rng) -> Price {
+  Price.units(price.units * [40, 70, 100, 140, 250][rng.below(5)] / 100)
+}
+
+// The sale of a whole position, if the client has one and a call is open.
+fn sell_out(model: Model, prices: Prices) -> Action? {
+  if model.debts.is_empty() { return none }
+  symbol = try symbols.first_where(one => (model.positions.get(one) else 0) > 0)
+  :sell(trade(symbol, model.positions[symbol], prices[symbol]))
+}
+
 fn random_action(market: Market, prices: Prices, edit rng: random.Rng) -> Action {
   symbol = symbols[rng.below(symbols.size)]
   price = if rng.below(4) == 0 { moved(prices[symbol], edit rng) } else { prices[symbol] }
@@ -73,7 +87,10 @@ fn run_history(market: Market, seed: Int, inspect: fn(Book, Statement, Model)) {
   for step in 0..300 {
     roll = rng.below(7)
     if step == 0 or roll == 0 {
-      for _, edit price in prices { price = moved(price, edit rng) }
+      for _, edit price in prices {
+        price = if market.is_rout { swung(price, edit rng) } else { moved(price, edit rng) }
+      }
+
       var closing = copy prices
       if step > 0 { closing.retain((_, _) => rng.below(5) > 0) }
       close_both(edit book, edit models, closing)
@@ -85,7 +102,8 @@ fn run_history(market: Market, seed: Int, inspect: fn(Book, Statement, Model)) {
       book.advance_to(models[0].today)
     } else {
       who = rng.below(clients.size)
-      action = random_action(market, prices, edit rng)
+      sale = if market.is_rout and rng.below(2) == 0 { sell_out(models[who], prices) } else { none }
+      action = sale else random_action(market, prices, edit rng)
       act_in_both(edit book, clients[who], edit models[who], action)
     }
 
@@ -145,6 +163,14 @@ test "a book agrees with the model" {
     for at, open in found.open_calls {
       expect open.is_overdue == (book.today > model.debts[at].due)
       expect open.may_force_sale == (book.today >= model.debts[at].forced_selling_from)
+    }
+  })
+}
+
+test "a client with no positions and no loan has no open call" {
+  run_history(each(Market.all), each(0..30), (_, found, model) => {
+    if model.positions.all((_, shares) => shares == 0) and model.cash >= 0 {
+      expect found.open_calls.is_empty()
     }
   })
 }
