@@ -13,9 +13,6 @@ SPEC.md leaves these open. Each has the answer that the program gives today.
 - **Is a gain on a sale a price recovery?** No, so it counts even where a recovery cancels nothing.
   After a close at 750, 158 shares sold at 1,000 earn 75,050 yen. After a close at 1,000, they earn
   47,400. The alternative is to credit only the restore ratio's share of the proceeds, always.
-- **Does a call outlive the holdings?** Yes, what selling everything doesn't credit is still owed.
-  After a recovery, a client can be left with cash, no loan and no shares, and still be
-  late, restricted and unable to withdraw. The alternative is to end the calls once nothing is lent.
 - **Is the smallest sale the one to report?** It's what is reported. Where a price has a fraction
   and each share earns under a yen, a slightly larger sale can earn a yen less and leave the call
   open. The alternative is to report a sale beyond which every larger one is enough too.
@@ -36,12 +33,17 @@ SPEC.md leaves these open. Each has the answer that the program gives today.
 4. The credited amounts add up exactly, in whole yen.
 5. A client who meets every call on time is never restricted, and a restricted client can't buy.
 6. Forced selling never begins until a call's deadline has passed.
-7. A client who does what the report says has met the call.
+7. A client who does what the report says has met or ended the call.
 8. Buying below the last close never lets a client borrow against a gain that no close has shown.
+9. No call stays open for a client with no positions and no loan, and no action of a client's ends an
+   unmet call in any other way.
 
 ## Other rules
 - A call may be met until the end of its due date. From the next calendar day it's overdue, and it
-  counts as late even if it's then met or canceled.
+  counts as late even if it's then met, canceled or ended by repayment.
+- A deposit or a sale that leaves no positions, and cash of zero or more, is credited as usual. Then
+  every call that's still open ends that day, with no further credit, under every policy. A position
+  counts even if it's worthless, and pledged shares don't.
 - A client is restricted while any call is overdue, as well as for repeated lateness. A restriction
   stops purchases only.
 - While any call is open, purchases, withdrawals and releases are refused.
@@ -57,6 +59,8 @@ SPEC.md leaves these open. Each has the answer that the program gives today.
   when a close leaves it out.
 - A close may come on any date, and more than once. A corrected price is treated as a price move.
 - Entries of one date apply in the order given.
+- A way is enough if it meets the call or ends it. A whole holding with a deposit names the smallest
+  deposit that's then enough, and is listed just when that's less than the plain deposit.
 - The ways to meet a call assume the last closing prices, and count single shares, not board lots.
 - Pledges are suggested only for securities that the client already has. The library's
   `ways.pledge_to_meet` answers for any other.

@@ -18,7 +18,8 @@ input that can't be used (there's no report), and 3 if output was lost.
 A client's *positions* are the shares bought on margin. Their *collateral* is their cash, which is
 negative for a loan, plus the market value of their positions, plus their pledged securities after
 discounts. The *shortfall* is the collateral that's missing at the restore ratio. A deposit, pledge
-or sale is credited with what it takes off the shortfall.
+or sale is credited with what it takes off the shortfall. If a deposit or a sale leaves no positions
+and no loan, the calls that are still open end by *repayment*.
 
 | In the [policy](sample/policy.json) | Meaning |
 |-|-|
@@ -62,7 +63,7 @@ fn main() {
   var book = Book(policy, Date { year: 2027, month: 1, day: 4 })
   _ = book.close(Map.of_pairs([("AUTO", 1000)]))
   book.advance_to(Date { year: 2027, month: 1, day: 5 })
-  _ = book.act("ann", :deposit(400_000))  // Returns the credits, or fails with a Refusal.
+  _ = book.act("ann", :deposit(400_000))  // Returns an Outcome, or fails with a Refusal.
   _ = book.act("ann", :buy(Trade { symbol: "AUTO", shares: 1000, price: 1000 }))
   _ = book.close(Map.of_pairs([("AUTO", 750)]))  // Returns the calls that it opened or canceled.
   each_statement(book, statement => for open in statement.open_calls {
@@ -70,6 +71,10 @@ fn main() {
   })
 }
 ```
+
+An `Outcome` has the action's `credits`, and in `repaid` the calls that it ended by repayment. Those
+are shown as they were just before they ended, so `owed()` is what went unmet. In the account's
+ledger, a call's status is `:open`, or `:met`, `:canceled` or `:repaid` with the date.
 
 ## What's proved
 
@@ -105,8 +110,15 @@ several calls of the library are in [proved.stet](src/margin/proved.stet).
 - A portfolio's value is the sum of its holdings, rounded as NOTES.md says. An action moves just the
   cash and shares that it names.
 
+**Repayment**
+- No call is ever open for a client with no positions and no loan.
+- A deposit or a sale that leaves a client so is credited as any other is. Then each call that's still
+  open is marked as repaid, with no further credit, and the outcome lists just those, oldest first.
+  No action ends an unmet call in any other way.
+
 **Restrictions and refusals**
-- The date on a met or canceled call is the day that it happened.
+- The date on a met, canceled or repaid call is the day that it happened. It's late just when that's
+  after its due date.
 - A client is restricted just when a call is overdue, or enough late calls fell due within the
   policy's span and the restriction hasn't run out. So one whose calls were all on time never is.
 - A restricted client can't buy. A purchase, withdrawal or release is accepted only if no call is
@@ -123,10 +135,11 @@ several calls of the library are in [proved.stet](src/margin/proved.stet).
 - Every client has one statement, with their account's own value, standing and open calls.
 - It allows forced selling just when the policy's further business days after the due date have
   come, and so never until the due date has passed.
-- A client who takes any way that it lists, with nothing in between, has met that call and every
-  older one. The exception is a way that's refused because an amount would be too large.
+- A client who takes any way that it lists, with nothing in between, has met or ended that call and
+  every older one. The exception is a way that's refused because an amount would be too large.
 - A cash deposit is always listed. Each way is the smallest deposit, pledge or sale of its kind
-  that's enough, or else the sale of a whole holding and a deposit of exactly the rest.
+  that meets the call or ends it. Or else it's the sale of a whole holding and the smallest deposit
+  that's then enough, which is less than the plain deposit.
 
 ## Where the proofs stop
 
@@ -137,9 +150,10 @@ above 10^18 yen, or a number of shares that doesn't fit in 64 bits.
 ## What's only tested
 
 - Which reason a refusal gives. That's compared with a plain model on random histories, as are the
-  calls, credits, notices and standings. An unpriced security and too large an amount have examples.
-  The histories have prices from under a yen to hundreds, closes that leave securities out, and
-  policies with and without an urgent rule. In them, each reported way is followed too.
+  calls, credits, repayments, notices and standings. An unpriced security and too large an amount
+  have examples. The histories have prices from under a yen to hundreds, routs in which clients sell
+  out, closes that leave securities out, and policies with and without an urgent rule. In them, each
+  reported way is followed too.
 - That a statement lists a pledge or a sale for every holding that could serve, and the last step of
   `each_statement`, which passes a statement to the caller. Both are checked in those histories.
 - That nothing panics, on random amounts, prices and ratios up to the limits of their types.

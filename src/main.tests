@@ -232,3 +232,47 @@ test "the loan's last yen ends every call, and only an overdue one is late" with
       """)
   })
 }
+
+test "selling the only position is offered with no deposit, if it repays the loan" with scenarios {
+  with_samples(() => {
+    expect run_after_close(fall_and_recovery()) == printed(0, """
+      2027-01-05 ann: call 1 opened for 404,000 yen, due 2027-01-06
+
+      Accounts on 2027-01-06
+      ann: not restricted
+        collateral 400,000 yen, positions 1,000,000 yen
+        call 1 of 2027-01-05: 404,000 yen left of 404,000 yen, due 2027-01-06
+          forced selling may begin 2027-01-07
+          to meet it, do one of these:
+            deposit 404,000 yen
+            sell 1,000 x AUTO at 1,000
+      """)
+  })
+}
+
+test "with no positions, no deposit or sale asks for more than repays the loan" with scenarios {
+  with_samples(() => {
+    expect run_after_close(sold_out_at(960)) == printed(0, """
+      2027-01-05 ann: call 1 opened for 320,000 yen, due 2027-01-06
+      2027-01-06 ann: call 2 opened for 70,000 yen, due 2027-01-07
+      2027-01-07 ann: sell 1,000 x AUTO at 960: 288,000 yen to call 1 (32,000 yen left)
+
+      Accounts on 2027-01-07
+      ann: RESTRICTED while a call is overdue
+        collateral 360,000 yen, positions 0 yen
+        recent late calls: 1
+        call 1 of 2027-01-05: 32,000 yen left of 320,000 yen, due 2027-01-06, OVERDUE
+          forced selling ALLOWED since 2027-01-07
+          to meet it, do one of these:
+            deposit 32,000 yen
+            pledge 80 x BANK
+            sell pledged 80 x BANK at 500
+        call 2 of 2027-01-06: 70,000 yen left of 70,000 yen, due 2027-01-07
+          forced selling may begin 2027-01-08
+          to meet it and the older calls, do one of these:
+            deposit 40,000 yen
+            pledge 255 x BANK
+            sell pledged 80 x BANK at 500
+      """)
+  })
+}

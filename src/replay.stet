@@ -2,11 +2,12 @@
 import printf { replace_control_chars }
 import time { Date }
 import ./journal { Entry }
+import ./margin/account { Outcome }
 import ./margin/actions { Action }
 import ./margin/book { Book, Problem }
 import ./margin/policy { Policy }
 import ./margin/report { each_statement }
-import ./wording { action_text, change_lines, credit_text, statement_text }
+import ./wording { action_text, change_lines, credit_text, repaid_text, statement_text }
 
 const first_date = Date { year: 0, month: 1, day: 1 }
 
@@ -38,13 +39,16 @@ pub fn Replay.add(edit self, entry: Entry) {
 
 // A refusal is a decision about one client, so the rest of the journal still runs.
 fn Replay.act(edit self, client: Str, action: Action) {
-  credits = @book.act(client, action) catch refusal {
+  Outcome { credits, repaid } = @book.act(client, action) catch refusal {
     @has_refusals = true
     return @note(client, "REFUSED to {action_text(action)}: {refusal.message}")
   }
 
-  if credits.is_empty() { return }
-  @note(client, "{action_text(action)}: {credits.map(credit_text).join(", ")}")
+  if not credits.is_empty() {
+    @note(client, "{action_text(action)}: {credits.map(credit_text).join(", ")}")
+  }
+
+  for call in repaid { @note(client, repaid_text(call)) }
 }
 
 fn Replay.note(edit self, client: Str, message: Str) {

@@ -2,7 +2,7 @@
 import printf { replace_control_chars }
 import ./margin/account { Change }
 import ./margin/actions { Action, Trade }
-import ./margin/calls { Credit }
+import ./margin/calls { Call, Credit }
 import ./margin/report { OpenCall, Statement }
 import ./margin/restrictions { Standing }
 
@@ -32,6 +32,10 @@ pub fn action_text(action: Action) -> Text {
 pub fn credit_text(credit: Credit) -> Text {
   outcome = if credit.still_owed == 0 { "met" } else { "{yen(credit.still_owed)} left" }
   "{yen(credit.yen)} to call {credit.call} ({outcome})"
+}
+
+pub fn repaid_text(call: Call) -> Text {
+  "call {call.number} ended by repayment, with {yen(call.owed())} unmet"
 }
 
 pub fn change_lines(change: Change) -> List<Text> {

@@ -1,5 +1,4 @@
 import ./margin/calendar { Deadline }
-import ./margin/calls { Call }
 import ./margin/samples { january, lot, trade }
 
 test "a price shows only the places that it has" {

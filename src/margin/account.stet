@@ -2,9 +2,10 @@
 import time { Date }
 import ./actions { Action, Refusal, Trade }
 import ./calls {
-  Call, Credit, Ledger, cancels_nothing, cancels_open_calls, is_new, is_oldest_first, itemizes,
-  shares_out,
+  Call, Credit, Ledger, Status, cancels_nothing, credit_then_repay, ends_open_calls, is_new,
+  is_oldest_first, itemizes, lists_repaid, shares_out,
 }
+import ./money { Yen }
 import ./policy { Deadlines, Policy }
 import ./portfolio { Portfolio, Prices, Valuation, paid_after }
 import ./restrictions { Standing, is_on_time, restricts_on }
@@ -20,6 +21,10 @@ pub type Account {
 
 // What a close did. Canceled calls are shown as they were just before it.
 pub type Change = opened(Call) | canceled(List<Call>)
+
+// What an action did, oldest call first. The calls that it ended by repayment are shown as they
+// were after its credits, so each one's `owed()` is what went unmet.
+pub data Outcome { credits: List<Credit>, repaid: List<Call> = [] }
 
 pub fn Account.new() -> Account { Account { portfolio: Portfolio {}, ledger: Ledger() } }
 
@@ -88,7 +93,7 @@ pub spec fn follows_close(
     after.unmet() == max(before.unmet(), value.shortfall(policy.restore_ratio))
       and (after == before or opens_one_call(before.calls, after.calls, value, today, policy))
   } else if policy.recovery_cancels_calls and not value.is_below(policy.restore_ratio) {
-    after.unmet() == 0 and cancels_open_calls(before.calls, after.calls, today)
+    after.unmet() == 0 and ends_open_calls(before.calls, after.calls, :canceled(today))
   } else {
     after == before
   }
@@ -123,21 +128,22 @@ pub spec fn tells(change: Change?, before: [Call], after: [Call]) -> Bool {
 }
 
 // Takes an action, and credits the calls with what it took off the shortfall. So whatever is
-// credited is no longer missing, and the next close can't demand it again.
+// credited is no longer missing, and the next close can't demand it again. If the action leaves no
+// positions and no loan, there's nothing left to secure, and the calls that are still open end.
 internal fn Account.act(
   edit self,
   action: Action,
   today: Date,
   prices: Prices,
   policy: Policy,
-) -> List<Credit> {
+) -> Outcome {
   spec was = old self
 
   claim if fails { identical(self, was) }
   claim is_oldest_first(was.ledger.calls, @ledger.calls), cancels_nothing(was.ledger, @ledger)
   claim if succeeds { adds_up(was.ledger, @ledger, result) }
   claim if succeeds and action is :deposit(yen) {
-    @ledger.unmet() == max(was.ledger.unmet() - yen, 0)
+    result.credits.sum(credit => credit.yen) == min(yen, was.ledger.unmet())
   }
 
   claim if action is :buy(_) and was.standing(today, policy).is_restricted() { fails }
@@ -183,7 +189,19 @@ internal fn Account.act(
   }
 
   @portfolio = next
-  @ledger.credit(max(earned, 0), today)
+  settle_calls(edit @ledger, max(earned, 0), @portfolio.is_repaid(), today)
+}
+
+fn settle_calls(edit ledger: Ledger, earned: Yen, is_repaid: Bool, today: Date) -> Outcome {
+  claim is_credited(earned, is_repaid, old ledger, ledger, result, today)
+
+  credits = ledger.credit(earned, today)
+  if not is_repaid { return Outcome { credits } }
+
+  spec credited = ledger.calls
+  repaid = ledger.repay_open(today)
+  proof credit_then_repay((old ledger).calls, credited, ledger.calls, credits, earned, today)
+  Outcome { credits, repaid }
 }
 
 fn sale_below_close(action: Action, prices: Prices) -> Trade? {
@@ -222,7 +240,7 @@ pub spec fn follows_action(
   was: Account,
   now: Account,
   action: Action,
-  credits: [Credit],
+  outcome: Outcome,
   today: Date,
   prices: Prices,
   policy: Policy,
@@ -245,28 +263,34 @@ pub spec fn follows_action(
           and {
             at_own_price = unsold.shortfall(ratio) - sold.shortfall(ratio)
             most = was.ledger.unmet() - after.shortfall(ratio)
-            is_credited(max(taken_off, min(at_own_price, most)), was, now, credits, today)
+            amount = max(taken_off, min(at_own_price, most))
+            is_credited(amount, settled.is_repaid(), was.ledger, now.ledger, outcome, today)
           }
       } else {
-        is_credited(taken_off, was, now, credits, today)
+        is_credited(taken_off, settled.is_repaid(), was.ledger, now.ledger, outcome, today)
       }
     }
 }
 
 spec fn is_credited(
   amount: Int,
-  was: Account,
-  now: Account,
-  credits: [Credit],
+  is_repaid: Bool,
+  was: Ledger,
+  now: Ledger,
+  outcome: Outcome,
   today: Date,
 ) -> Bool {
-  credits.sum(credit => credit.yen) == min(max(amount, 0), was.ledger.unmet())
-    and shares_out(was.ledger.calls, now.ledger.calls, amount, today)
-    and itemizes(credits, was.ledger.calls, now.ledger.calls)
+  if_unmet: Status = if is_repaid { :repaid(today) } else { :open }
+  outcome.credits.sum(credit => credit.yen) == min(max(amount, 0), was.unmet())
+    and shares_out(was.calls, now.calls, amount, today, if_unmet)
+    and itemizes(outcome.credits, was.calls, now.calls)
+    and lists_repaid(outcome.repaid, was.calls, now.calls)
 }
 
-// The credits come to exactly what the calls have gained, and to what's no longer owed.
-pub spec fn adds_up(before: Ledger, after: Ledger, credits: [Credit]) -> Bool {
-  total = credits.sum(credit => credit.yen)
-  after.credited() == before.credited() + total and after.unmet() == before.unmet() - total
+// The credits come to exactly what the calls have gained. With what repayment left unmet, they come
+// to what's no longer owed.
+pub spec fn adds_up(before: Ledger, after: Ledger, outcome: Outcome) -> Bool {
+  total = outcome.credits.sum(credit => credit.yen)
+  after.credited() == before.credited() + total
+    and after.unmet() == before.unmet() - total - outcome.repaid.sum(call => call.owed())
 }

@@ -11,7 +11,8 @@ fn Account.close_at(edit self, day: Int, price: Price, policy: Policy = sample_p
 
 // Returns the amounts that were credited.
 fn Account.act_at(edit self, day: Int, last_close: Price, action: Action) -> List<Int> {
-  @act(action, january(day), auto_at(last_close), sample_policy).map(credit => Int(credit.yen))
+  @act(action, january(day), auto_at(last_close), sample_policy).credits
+    .map(credit => Int(credit.yen))
 }
 
 // 1,000 shares at 1,000 yen, with a loan of 600,000.
@@ -139,4 +140,29 @@ test "a purchase above the last close is valued at that close" {
   _ = account.act_at(4, 1000, :deposit(499))
   expect account.act_at(4, 1000, :buy(trade("AUTO", 1, 1100))) fails :below_initial_ratio
   _ = account.act_at(4, 1000, :buy(trade("AUTO", 1, 1099)))
+}
+
+// Still owes 54,000 yen of a call, though there's no loan and just one share.
+fn left_with_one_share() -> Account {
+  var account = invested()
+  account.close_at(4, 280)
+  _ = account.act_at(5, 1000, :deposit(50_300))
+  _ = account.act_at(5, 1000, :sell(trade("AUTO", 999, 1000)))
+  account
+}
+
+test "a call stays open while there's any position, even a worthless one and with no loan" {
+  var account = left_with_one_share()
+  account.close_at(5, 0)
+  _ = account.act_at(6, 0, :deposit(1))
+  expect account.portfolio.cash > 0 and account.ledger.owed() == 53_999
+}
+
+test "a sale that earns no credit can end a call by repayment, under any policy" {
+  var account = left_with_one_share()
+  policy = each(sample_policy, forgiving)
+  outcome = account.act(:sell(trade("AUTO", 1, 0)), january(6), auto_at(0), policy)
+  expect outcome.credits.is_empty() and outcome.repaid.map(call => call.owed()) == [54_000]
+  expect account.ledger.calls.map(call => (call.credited, call.status))
+    == [(350_000, :repaid(january(6)))]
 }

@@ -1,9 +1,11 @@
 // The library's entry point: every client's account, under one policy and one set of prices.
 // It reads no clock and no files, so the caller says what day it is.
 import time { Date }
-import ./account { Account, Change, adds_up, follows_action, follows_close, forgets_closed, tells }
+import ./account {
+  Account, Change, Outcome, adds_up, follows_action, follows_close, forgets_closed, tells,
+}
 import ./actions { Action, Refusal }
-import ./calls { Credit, cancels_nothing, dates_each_end, is_oldest_first }
+import ./calls { cancels_nothing, dates_each_end, is_oldest_first }
 import ./policy { Policy }
 import ./portfolio { Prices, Valuation }
 
@@ -21,7 +23,7 @@ pub type Book {
     account.portfolio.is_priced(@prices, @policy)
       and account.portfolio.is_within_limit(@prices, @policy)
   }
-  // No account is lost, and the date on a met or canceled call is the day that it happened.
+  // No account is lost, and the date on a call that has ended is the day that it happened.
   claim every method {
     every client, was in old @accounts {
       @accounts.get(client) is some(now)
@@ -172,9 +174,10 @@ fn value_accounts(accounts: Map<Text, Account>, prices: Prices, policy: Policy) 
   })
 }
 
-// Takes a client's action today, and returns what it credited to each call. A client's first action
-// opens their account. Fails with a Refusal, and then changes nothing.
-pub fn Book.act(edit self, client: Str, action: Action) -> List<Credit> {
+// Takes a client's action today, and returns what it credited and which calls it ended by
+// repayment. A client's first action opens their account. Fails with a Refusal, and then changes
+// nothing.
+pub fn Book.act(edit self, client: Str, action: Action) -> Outcome {
   spec was_or_new = (old @accounts).get(client) else Account()
 
   claim if fails { identical(self, old self) }
@@ -187,7 +190,20 @@ pub fn Book.act(edit self, client: Str, action: Action) -> List<Credit> {
       and adds_up(was.ledger, now.ledger, result)
       and is_oldest_first(was.ledger.calls, now.ledger.calls)
       and cancels_nothing(was.ledger, now.ledger)
-      and if action is :deposit(yen) { now.ledger.unmet() == max(was.ledger.unmet() - yen, 0) }
+      and if action is :deposit(yen) {
+        result.credits.sum(credit => credit.yen) == min(yen, was.ledger.unmet())
+      }
+  }
+
+  // Only a deposit or a sale that leaves no positions and no loan ends a call that isn't met.
+  claim every at, was in was_or_new.ledger.calls {
+    @accounts.get(client) is some(account)
+      and account.ledger.calls.get(at) is some(now)
+      and if now.status != was.status and now.credited < now.demanded {
+        action is :deposit(_) | :sell(_) | :sell_pledged(_)
+          and account.portfolio.positions.is_empty()
+          and account.portfolio.cash >= 0
+      }
   }
 
   claim identical(self, Book { ..old self, accounts: @accounts })
@@ -210,7 +226,7 @@ pub fn Book.act(edit self, client: Str, action: Action) -> List<Credit> {
   }
 
   var opened = Account()
-  credits = opened.act(action, @today, @prices, @policy)
+  outcome = opened.act(action, @today, @prices, @policy)
   @accounts[client] = opened
-  credits
+  outcome
 }

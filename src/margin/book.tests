@@ -1,3 +1,4 @@
+import ./calls { Credit }
 import ./money { max_yen }
 import ./samples { auto_at, january, sample_policy, trade }
 
@@ -22,8 +23,9 @@ test "a close calls only those who are short, and sending it again calls nobody"
 test "one client's deposit doesn't meet another's call" {
   var book = ann_and_ben()
   _ = book.close(auto_at(750))
-  expect book.act("ben", :deposit(75_000)).is_empty()
-  expect book.act("ann", :deposit(75_000)) == [Credit { call: 1, yen: 75_000, still_owed: 0 }]
+  expect book.act("ben", :deposit(75_000)).credits.is_empty()
+  expect book.act("ann", :deposit(75_000)).credits
+    == [Credit { call: 1, yen: 75_000, still_owed: 0 }]
 }
 
 test "a security that a close leaves out keeps its price" {

@@ -1,9 +1,15 @@
 // One client's calls. Only this module can change what's demanded or credited.
+part proofs/calls
+
 import time { Date }
 import ./calendar { Deadline }
 import ./money { PositiveYen, Yen, max_yen }
 
-pub type Status = open | met(Date) | canceled(Date)
+pub type Status =
+  | open
+  | met(Date)
+  | canceled(Date)  // By a recovery in prices.
+  | repaid(Date)    // Unmet, but the client was left with no positions and no loan.
 
 pub data Call {
   number: Int,  // A client's calls are numbered from 1.
@@ -15,7 +21,7 @@ pub data Call {
 } where credited <= demanded
 
 pub fn Call.owed(self) -> Yen {
-  claim if @status is :met(_) | :canceled(_) {
+  claim if @status is :met(_) | :canceled(_) | :repaid(_) {
     result == 0
   } else {
     @credited + result == @demanded
@@ -57,17 +63,19 @@ pub spec fn is_new(call: Call, today: Date) -> Bool {
   call.opened == today and call.credited == 0 and call.status is :open
 }
 
-// The open calls are canceled today, with no more credit than they had. The rest are as they were.
-pub spec fn cancels_open_calls(before: [Call], after: [Call], today: Date) -> Bool {
+// The open calls get this status, with no more credit than they had. The rest are as they were.
+pub spec fn ends_open_calls(before: [Call], after: [Call], status: Status) -> Bool {
   before.size == after.size and every at, was in before {
-    after[at] == if was.status is :open { Call { ..was, status: :canceled(today) } } else { was }
+    after[at] == if was.status is :open { Call { ..was, status } } else { was }
   }
 }
 
-// Whatever call has been met or canceled since `before` is dated today.
+// Whatever call has ended since `before` is dated today.
 pub spec fn dates_each_end(before: [Call], after: [Call], today: Date) -> Bool {
   every at, call in after {
-    if call.status is :met(ended) | :canceled(ended) { ended == today or before.get(at) == call }
+    if call.status is :met(ended) | :canceled(ended) | :repaid(ended) {
+      ended == today or before.get(at) == call
+    }
   }
 }
 
@@ -81,10 +89,16 @@ pub spec fn is_oldest_first(before: [Call], after: [Call]) -> Bool {
 }
 
 // Each call has got what it was owed, or else all that the older calls left of the amount. One that
-// this paid off is met today, and no other has changed its status.
-pub spec fn shares_out(before: [Call], after: [Call], amount: Int, today: Date) -> Bool {
+// this paid off is met today, and any other that was open is left with the status `if_unmet`.
+pub spec fn shares_out(
+  before: [Call],
+  after: [Call],
+  amount: Int,
+  today: Date,
+  if_unmet: Status,
+) -> Bool {
   before.size == after.size and every at, was in before {
-    has_gained(was, after[at], share_of(amount, before, at), today)
+    has_gained(was, after[at], share_of(amount, before, at), today, if_unmet)
   }
 }
 
@@ -94,25 +108,36 @@ spec fn share_of(amount: Int, calls: [Call], at: Int) -> Int {
   min(calls[at].owed(), max(amount - calls[..at].sum(older => older.owed()), 0))
 }
 
-spec fn has_gained(was: Call, now: Call, yen: Int, today: Date) -> Bool {
+spec fn has_gained(was: Call, now: Call, yen: Int, today: Date, if_unmet: Status) -> Bool {
   has_same_terms(was, now)
     and now.credited == was.credited + yen
-    and now.status == if 0 < yen and yen == was.owed() { :met(today) } else { was.status }
+    and now.status == match was.status {
+      :open => if yen == was.owed() { :met(today) } else { if_unmet }
+      else => was.status
+    }
 }
 
-// There's one credit for each call that changed, oldest first, and it says what happened to it.
+// There's one credit for each call that got anything, oldest first, and it says how much.
 pub spec fn itemizes(credits: [Credit], before: [Call], after: [Call]) -> Bool {
   before.size == after.size
     and every credit in credits {
       at = credit.call - 1
       0 <= at < after.size
         and credit.yen == after[at].credited - before[at].credited
-        and credit.still_owed == after[at].owed()
+        and credit.still_owed == after[at].demanded - after[at].credited
     }
     and every at in 1..credits.size { credits[at - 1].call < credits[at].call }
     and every at, call in after {
-      call == before[at] or any credit in credits { credit.call == at + 1 }
+      call.credited == before[at].credited or any credit in credits { credit.call == at + 1 }
     }
+}
+
+// `repaid` has each call that repayment has ended, oldest first, as it was just before that.
+pub spec fn lists_repaid(repaid: [Call], before: [Call], after: [Call]) -> Bool {
+  repaid
+    == after
+      .filter(call => call.status is :repaid(_) and before.get(call.number - 1) != call)
+      .map(call => Call { ..call, status: :open })
 }
 
 pub spec fn Ledger.unmet(self) -> Int { @calls.sum(call => call.owed()) }
@@ -150,7 +175,7 @@ pub fn Ledger.credit(edit self, amount: Yen, today: Date) -> List<Credit> {
   claim @unmet() == (old self).unmet() - result.sum(credit => credit.yen)
   claim @credited() == (old self).credited() + result.sum(credit => credit.yen)
   claim is_oldest_first(before, @calls)
-  claim shares_out(before, @calls, amount, today), itemizes(result, before, @calls)
+  claim shares_out(before, @calls, amount, today, :open), itemizes(result, before, @calls)
 
   var credits = List<Credit>(), left = amount
   for at, edit call in @calls {
@@ -158,7 +183,7 @@ pub fn Ledger.credit(edit self, amount: Yen, today: Date) -> List<Credit> {
     invariant credits.sum(credit => credit.yen) == amount - left
     invariant @calls.sum(now => now.owed()) == before.sum(was => was.owed()) - (amount - left)
     invariant every i in 0..at {
-      has_gained(before[i], @calls[i], share_of(amount, before, i), today)
+      has_gained(before[i], @calls[i], share_of(amount, before, i), today, :open)
     }
 
     invariant itemizes(credits, before, @calls) and every credit in credits { credit.call <= at }
@@ -178,12 +203,26 @@ pub fn Ledger.credit(edit self, amount: Yen, today: Date) -> List<Credit> {
 
 // Cancels every open call, and returns them as they were.
 pub fn Ledger.cancel_open(edit self, today: Date) -> List<Call> {
-  claim @unmet() == 0, cancels_open_calls(old @calls, @calls, today)
+  claim @unmet() == 0, ends_open_calls(old @calls, @calls, :canceled(today))
   claim result == (old @calls).filter(call => call.status is :open)
 
-  open = @calls.filter(call => call.status is :open)
-  for edit call in @calls {
-    if call.status is :open { call.status = :canceled(today) }
+  end_open(edit @calls, :canceled(today))
+}
+
+// Ends every open call by repayment, and returns them as they were.
+pub fn Ledger.repay_open(edit self, today: Date) -> List<Call> {
+  claim @unmet() == 0, ends_open_calls(old @calls, @calls, :repaid(today))
+  claim result == (old @calls).filter(call => call.status is :open)
+  claim @credited() == (old self).credited()
+  claim result.sum(call => call.owed()) == (old self).unmet()
+
+  end_open(edit @calls, :repaid(today))
+}
+
+fn end_open(edit calls: List<Call>, status: Status) -> List<Call> {
+  open = calls.filter(call => call.status is :open)
+  for edit call in calls {
+    if call.status is :open { call.status = status }
   }
 
   open

@@ -59,7 +59,7 @@ fn any_action(book: Book, edit rng: random.Rng) -> Action {
   }
 }
 
-// Returns how many ways met their call. Any other has to be refused as too large.
+// Returns how many ways met or ended their call. Any other has to be refused as too large.
 fn follow_each_way(book: Book, found: Statement) -> Int {
   var met = 0
   for open in found.open_calls {
@@ -72,7 +72,9 @@ fn follow_each_way(book: Book, found: Statement) -> Int {
         continue
       }
 
-      expect done.accounts[found.client].ledger.calls[open.call.number - 1].status is :met(_)
+      account = done.accounts[found.client]
+      status = account.ledger.calls[open.call.number - 1].status
+      expect status is :met(_) or (status is :repaid(_) and account.portfolio.is_repaid())
       met += 1
     }
   }

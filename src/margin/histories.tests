@@ -149,7 +149,8 @@ fn act_in_both(edit book: Book, client: Str, edit model: Model, action: Action) 
     panic("the book took an action that the model refused")
   }
 
-  expect book.act(client, action) == expected
+  outcome = book.act(client, action)
+  expect outcome.credits == expected.credits and outcome.repaid.map(debt_of) == expected.repaid
 }
 
 test "a book agrees with the model" {
@@ -195,14 +196,23 @@ fn just_short(take way: Way) -> Way {
   way
 }
 
-test "each reported way meets its call, with nothing to spare and no second demand" {
+test "each reported way meets or ends its call, with nothing to spare and no second demand" {
   run_history(each(Market.all), each(0..30), (book, found, _) => {
     is_fully_called = calls_nothing_more(book, found.client)
     for open in found.open_calls {
       at = open.call.number - 1
       for way in open.ways {
         done = after_following(book, found.client, way)
-        expect done.accounts[found.client].ledger.calls[at].status == :met(book.today)
+        account = done.accounts[found.client]
+        is_repaid = account.portfolio.positions.is_empty() and account.portfolio.cash >= 0
+        call = account.ledger.calls[at]
+        expect call.status
+          == if is_repaid and call.credited < call.demanded {
+            :repaid(book.today)
+          } else {
+            :met(book.today)
+          }
+
         if is_fully_called { expect calls_nothing_more(done, found.client) }
 
         short = after_following(book, found.client, just_short(way))
@@ -228,7 +238,7 @@ fn kind_of(action: Action) -> Text {
   }
 }
 
-test "a statement lists a pledge and a sale of every holding that would earn anything" {
+test "a statement lists just the pledges that earn anything and the sales that spare a yen" {
   run_history(each(Market.all), each(0..30), (book, found, _) => {
     if found.open_calls.is_empty() { return }
     account = book.accounts[found.client]
@@ -239,17 +249,24 @@ test "a statement lists a pledge and a sale of every holding that would earn any
       }
     }
 
+    offers.retain(offer => owed_after(book, found.client, offer) < account.ledger.owed())
+    var sales = List<Action>()
     for symbol, shares in account.portfolio.positions {
-      offers.push(:sell(trade(symbol, shares, book.prices[symbol])))
+      sales.push(:sell(trade(symbol, shares, book.prices[symbol])))
     }
 
     for symbol, shares in account.portfolio.pledged {
-      offers.push(:sell_pledged(trade(symbol, shares, book.prices[symbol])))
+      sales.push(:sell_pledged(trade(symbol, shares, book.prices[symbol])))
     }
 
-    offers.retain(offer => owed_after(book, found.client, offer) < account.ledger.owed())
     for open in found.open_calls {
-      expect open.ways.map(way => kind_of(way[0])).sorted() == offers.map(kind_of).sorted()
+      helpful = sales.filter(sale => {
+        done = after_following(book, found.client, [sale] + just_short(open.ways[0]))
+        done.accounts[found.client].ledger.calls[open.call.number - 1].status is not :open
+      })
+
+      expect open.ways.map(way => kind_of(way[0])).sorted()
+        == (offers + helpful).map(kind_of).sorted()
     }
   })
 }
@@ -325,4 +342,39 @@ test "the histories reach the cases that matter" {
   }
 
   expect reached.size == 7
+}
+
+fn verb_of(action: Action) -> Text { kind_of(action).cut_last(' ').0 }
+
+test "the routs reach repayment, and each kind of way to it" {
+  market = each(Market.rout, Market.penny_rout)
+  var reached = Set<Text>()
+  for seed in 0..30 {
+    run_history(market, seed, (book, found, _) => {
+      for call in book.accounts[found.client].ledger.calls {
+        if call.status is :repaid(day) {
+          reached.add(if day > call.deadline.due { "late" } else { "on time" })
+        }
+      }
+
+      for open in found.open_calls {
+        for way in open.ways {
+          calls = after_following(book, found.client, way).accounts[found.client].ledger.calls
+          if calls[open.call.number - 1].status is :repaid(_) {
+            reached.add(way.map(action => verb_of(action)).join(" and "))
+          }
+        }
+      }
+    })
+  }
+
+  expect reached == Set.of([
+    "late",
+    "on time",
+    "deposit",
+    "sell",
+    "sell and deposit",
+    "sell pledged",
+    "sell pledged and deposit",
+  ])
 }

@@ -10,6 +10,8 @@ pub data Debt { number: Int, owed: Int, due: Date, forced_selling_from: Date }
 
 pub type News = opened(Debt) | canceled(List<Debt>)
 
+pub data Receipt { credits: List<Credit>, repaid: List<Debt> }
+
 pub data Model {
   policy: Policy,
   today: Date,
@@ -93,7 +95,7 @@ pub fn Model.close(edit self, closing: Map<Text, Price>) -> News? {
   :opened(debt)
 }
 
-pub fn Model.act(edit self, action: Action) -> List<Credit> {
+pub fn Model.act(edit self, action: Action) -> Receipt {
   var next = self
   next.settle(action)
   if @refusal(action, next) is some(refusal) { fail refusal }
@@ -110,8 +112,16 @@ pub fn Model.act(edit self, action: Action) -> List<Credit> {
     next.debts.retain(debt => debt.owed > 0)
   }
 
+  var repaid = List<Debt>()
+  if action is :deposit(_) | :sell(_) | :sell_pledged(_)
+      and next.positions.values().sum() == 0
+      and next.cash >= 0 {
+    repaid = replace(edit next.debts, [])
+    for debt in repaid { next.statuses[debt.number - 1] = :repaid(@today) }
+  }
+
   self = next
-  credits
+  Receipt { credits, repaid }
 }
 
 // Whatever a recovery has left the calls asking for beyond the shortfall absorbs a sale's loss.

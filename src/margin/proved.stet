@@ -8,8 +8,8 @@ import ./actions { Action, Refusal }
 import ./book { Book, updated }
 import ./calls { Call, shares_out }
 import ./portfolio {
-  Prices, covered_at_higher_prices, is_market_at, lower_prices_leave_more_missing, relief_is_exact,
-  same_prices_same_value,
+  Prices, cash_paid_in, covered_at_higher_prices, is_market_at, lower_prices_leave_more_missing,
+  relief_is_exact, same_prices_same_value,
 }
 import ./report { statement }
 import ./ways { is_at_close }
@@ -34,8 +34,8 @@ pub fn credit_is_not_called_again(
     invariant paid + max(owed(book, client), shortfall(book, client)) <= at_first + added
 
     spec before = shortfall(book, client)
-    credits = book.act(client, action) catch _ { continue }
-    spec paid += credits.sum(credit => credit.yen)
+    outcome = book.act(client, action) catch _ { continue }
+    spec paid += outcome.credits.sum(credit => credit.yen)
     spec added += max(shortfall(book, client) - before, 0)
   }
 
@@ -68,7 +68,10 @@ pub fn called_fall_is_not_charged_again(
 
   spec missing = account_of(book, client).portfolio.missing(market, book.policy)
   spec at_first = max(owed(book, client), missing)
-  _ = book.act(client, sale) catch _ { return proof_only(true) }
+  spec was = account_of(book, client)
+  outcome = book.act(client, sale) catch _ { return proof_only(true) }
+  spec paid = outcome.credits.sum(credit => credit.yen)
+  prove 0 <= owed(book, client) <= was.ledger.unmet() - paid
   proof lower_prices_leave_more_missing(
     account_of(book, client).portfolio,
     market,
@@ -76,6 +79,7 @@ pub fn called_fall_is_not_charged_again(
     book.policy,
   )
   spec made_good = missing - account_of(book, client).portfolio.missing(market, book.policy)
+  prove paid >= min(made_good, was.ledger.unmet() - max(shortfall(book, client), 0))
   proof_only(owed(book, client) <= max(at_first - made_good, 0))
 }
 
@@ -157,8 +161,8 @@ pub fn paper_gain_is_not_lent_on(take book: Book, client: Str, steps: [Step]) ->
   proof_only(true)
 }
 
-// A client who takes any way in their statement has met that call today, and every older one. It
-// can't be refused, unless it would take an amount past 10^18 yen.
+// A client who takes any way in their statement has met or ended that call today, and every older
+// one. It can't be refused, unless it would take an amount past 10^18 yen.
 pub fn reported_way_meets_the_call(
   take book: Book,
   client: Str,
@@ -182,12 +186,12 @@ pub fn reported_way_meets_the_call(
     }
   }
 
-  proof_only(way.size <= 2 and is_met_on(book.today, calls_of(book, client), at))
+  proof_only(way.size <= 2 and is_settled_on(book.today, calls_of(book, client), at))
 }
 
-spec fn is_met_on(day: Date, calls: [Call], at: Int) -> Bool {
+spec fn is_settled_on(day: Date, calls: [Call], at: Int) -> Bool {
   0 <= at < calls.size
-    and calls[at].status == :met(day)
+    and (calls[at].status == :met(day) or calls[at].status == :repaid(day))
     and every older in 0..at { calls[older].status is not :open }
 }
 

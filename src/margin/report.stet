@@ -67,7 +67,7 @@ spec fn is_true_of_call(open: OpenCall, account: Account, book: Book) -> Bool {
     and (if open.may_force_sale { due < book.today })
     and 1 <= open.call.number <= account.ledger.calls.size
     and open.needed == account.ledger.calls[..open.call.number].sum(call => call.owed())
-    and open.ways.first() == [:deposit(open.needed)]
+    and open.ways.first() is some([:deposit(_)])
     and every way in open.ways {
       is_just_enough(way, open.needed, account.portfolio, book.prices, book.policy)
     }

@@ -29,12 +29,13 @@ pub fn may_force_sale(call: Call, today: Date) -> Bool {
 fn is_late(call: Call, today: Date) -> Bool {
   match call.status {
     :open => is_overdue(call, today)
-    :met(ended) | :canceled(ended) => ended > call.deadline.due
+    :met(ended) | :canceled(ended) | :repaid(ended) => ended > call.deadline.due
   }
 }
 
 pub spec fn is_on_time(call: Call, today: Date) -> Bool {
-  (if call.status is :met(ended) | :canceled(ended) { ended } else { today }) <= call.deadline.due
+  (if call.status is :met(ended) | :canceled(ended) | :repaid(ended) { ended } else { today })
+    <= call.deadline.due
 }
 
 // Counts the late calls that were due in the span of days that ends with `last`.

@@ -25,7 +25,11 @@ test "forced selling waits for its date, and ends with the call" {
 
 test "a call that ends on its due date isn't late, and one that ends after it is" {
   for (day, late_calls) in [(6, 0), (7, 1)] {
-    for status in [Status.met(january(day)), Status.canceled(january(day))] {
+    for status in [
+      Status.met(january(day)),
+      Status.canceled(january(day)),
+      Status.repaid(january(day)),
+    ] {
       standing = Standing.on(january(8), [due_on(6, status)], twice)
       expect standing.recent_late_calls == late_calls and not standing.is_restricted()
     }

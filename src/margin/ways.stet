@@ -1,16 +1,17 @@
-// The ways to earn a given credit, at the last closing prices.
+// The ways to earn a given credit or else repay the loan, at the last closing prices.
 import ./actions { Action, Lot, Trade }
 import ./money {
-  PositiveShares, PositiveYen, Price, Ratio, Shares, Yen, discounted, portion, required, yen_for,
+  Balance, PositiveShares, PositiveYen, Price, Ratio, Shares, Yen, discounted, portion, required,
+  yen_for,
 }
 import ./policy { Policy }
-import ./portfolio { Portfolio, Prices, Valuation, held, positions_value }
+import ./portfolio { Portfolio, Prices, Valuation, cash_paid_in, held, positions_value }
 
 // Actions that are enough together.
 pub type Way = List<Action>
 
-// One action takes enough off the shortfall, and a smaller one wouldn't. Or else a whole holding is
-// sold, and exactly the rest is deposited.
+// One action is enough, and a smaller one wouldn't be. Or else a whole holding is sold, and exactly
+// the rest is deposited, which is less than a deposit alone would be.
 pub spec fn is_just_enough(
   way: [Action],
   needed: Int,
@@ -22,19 +23,36 @@ pub spec fn is_just_enough(
     and portfolio.can_offer(action, prices, policy)
     and is_at_close(action, prices)
     and {
-      relief = portfolio.relief(action, prices, policy)
+      rest = rest_after(action, needed, portfolio, prices, policy)
       if way.size == 1 {
-        relief >= needed and every other: Action {
-          if is_less_of(other, action) { portfolio.relief(other, prices, policy) < needed }
+        rest <= 0 and every other: Action {
+          if is_less_of(other, action) { rest_after(other, needed, portfolio, prices, policy) > 0 }
         }
       } else {
         way.size == 2
-          and way[1] is :deposit(rest)
+          and way[1] is :deposit(yen)
           and sells_out(portfolio, action)
-          and relief > 0
-          and relief + rest == needed
+          and yen == rest
+          and rest_after(way[1], needed, portfolio, prices, policy) > 0
       }
     }
+}
+
+// The least deposit that's enough after an action, which is zero or less if the action itself is.
+// Enough has been done once `needed` is credited, or there are no positions and no loan.
+pub spec fn rest_after(
+  action: Action,
+  needed: Int,
+  portfolio: Portfolio,
+  prices: Prices,
+  policy: Policy,
+) -> Int {
+  to_meet = needed - portfolio.relief(action, prices, policy)
+  if action is not :pledge(_) and portfolio.has_no_positions_after(action) {
+    min(to_meet, -(portfolio.cash + cash_paid_in(action)))
+  } else {
+    to_meet
+  }
 }
 
 pub spec fn is_at_close(action: Action, prices: Prices) -> Bool {
@@ -70,11 +88,14 @@ internal fn ways_to_meet(
 ) -> List<Way> {
   proved require portfolio.is_priced(prices, policy), portfolio.is_within_limit(prices, policy)
   proved require valuation.positions == positions_value(portfolio.positions, prices)
+  proved require not portfolio.is_repaid()
 
-  claim result.first() == [:deposit(needed)]
+  claim result.first() is some([:deposit(_)])
   claim every way in result { is_just_enough(way, needed, portfolio, prices, policy) }
 
-  var ways: List<Way> = [[:deposit(needed)]]
+  cash = portfolio.cash
+  has_positions = not portfolio.positions.is_empty()
+  var ways: List<Way> = [[:deposit(if has_positions { needed } else { min(needed, -cash) })]]
   for symbol in Set.of(portfolio.positions.keys() + portfolio.pledged.keys()).keys().sorted() {
     invariant every way in ways { is_just_enough(way, needed, portfolio, prices, policy) }
 
@@ -86,7 +107,14 @@ internal fn ways_to_meet(
     invariant every way in ways { is_just_enough(way, needed, portfolio, prices, policy) }
 
     whole = Trade { symbol, shares: portfolio.positions[symbol], price: prices[symbol] }
-    holding = Holding { whole, base: valuation.positions, ratio: policy.restore_ratio }
+    holding = Holding {
+      whole,
+      base: valuation.positions,
+      ratio: policy.restore_ratio,
+      cash,
+      closes_out_at: if portfolio.positions.size == 1 { whole.shares } else { none },
+    }
+
     sale = plan_sale(needed, holding) else continue
     prove every sold: Int {
       holding.earns(sold)
@@ -100,8 +128,14 @@ internal fn ways_to_meet(
     invariant every way in ways { is_just_enough(way, needed, portfolio, prices, policy) }
 
     whole = Trade { symbol, shares: portfolio.pledged[symbol], price: prices[symbol] }
-    base = value_of(whole.shares, whole.price)
-    holding = Holding { whole, base, ratio: policy.collateral_discounts[symbol] }
+    holding = Holding {
+      whole,
+      base: value_of(whole.shares, whole.price),
+      ratio: policy.collateral_discounts[symbol],
+      cash,
+      closes_out_at: if has_positions { none } else { 0 },
+    }
+
     sale = plan_sale(needed, holding) else continue
     prove every sold in 0..=holding.whole.shares {
       holding.earns(sold)
@@ -140,53 +174,82 @@ data Sale { trade: Trade, remainder: Yen }
 
 // Shares that could be sold. They're part of a value, `base`, of which `ratio` is held against the
 // client: the restore ratio of all the positions, or the discount on one pledged security.
-data Holding { whole: Trade, base: Yen, ratio: Ratio }
+data Holding {
+  whole: Trade,
+  base: Yen,
+  ratio: Ratio,
+  cash: Balance,           // The client's, before any sale.
+  closes_out_at: Shares?,  // Selling this many or more leaves the client with no positions.
+}
 
-// Sells just enough of a holding, or else all of it. Returns none if that would earn no credit.
+// Sells just enough of a holding, or else all of it. Returns none if that would leave as much to
+// deposit as selling nothing.
 fn plan_sale(needed: PositiveYen, holding: Holding) -> Sale? {
   proved require yen_for(holding.whole.shares, holding.whole.price) <= holding.base
+  proved require holding.leaves(0, needed) > 0
 
-  claim (result is none) == (holding.earns(holding.whole.shares) <= 0)
+  claim (result is none)
+    == (holding.leaves(holding.whole.shares, needed) >= holding.leaves(0, needed))
   claim if result is some(sale) {
     sold = sale.trade.shares
     sale.trade == Trade { ..holding.whole, shares: sold }
       and if sale.remainder == 0 {
         sold <= holding.whole.shares
-          and holding.earns(sold) >= needed
-          and every fewer in 1..sold { holding.earns(fewer) < needed }
+          and holding.leaves(sold, needed) <= 0
+          and every fewer in 1..sold { holding.leaves(fewer, needed) > 0 }
       } else {
-        sold == holding.whole.shares and holding.earns(sold) + sale.remainder == needed
+        sold == holding.whole.shares and sale.remainder == holding.leaves(sold, needed)
       }
   }
 
   whole = holding.whole
-  most = holding.credit(whole.shares)
-  if most <= 0 { return none }
-  if most < needed { return Sale { trade: whole, remainder: needed - most } }
+  remainder = holding.rest(whole.shares, needed)
+  if remainder >= holding.rest(0, needed) { return none }
+  if remainder > 0 { return Sale { trade: whole, remainder } }
 
-  // A sale's credit can fall as it grows, so this searches on what's freed, which can't.
+  // A sale's credit can fall as it grows, so this searches on what's freed and on the loan
+  // that's repaid, which can't.
   var too_few = 0, enough = whole.shares
   while enough - too_few > 1 {
     invariant 0 <= too_few < enough <= whole.shares and holding.frees(too_few) < needed
+    invariant holding.loan_after(too_few) is none
+      or holding.cash + yen_for(too_few, whole.price) < 0
 
     middle = too_few + (enough - too_few) / 2
-    if holding.freed(middle) >= needed { enough = middle } else { too_few = middle }
+    if holding.freed(middle) >= needed or (holding.loan_after(middle) is some(loan) and loan <= 0) {
+      enough = middle
+    } else {
+      too_few = middle
+    }
   }
 
   // This takes under 10,000 steps, since a multiple of 10,000 shares loses nothing to rounding.
-  prove every fewer in 1..enough { holding.earns(fewer) < needed } by {
+  prove every fewer in 1..enough { holding.leaves(fewer, needed) > 0 } by {
     earns_no_more_than_is_freed(holding, fewer, too_few)
   }
 
-  while holding.credit(enough) < needed {
+  while holding.rest(enough, needed) > 0 {
     // No smaller sale would do, and selling everything would.
     invariant 1 <= enough <= whole.shares
-      and every fewer in 1..enough { holding.earns(fewer) < needed }
+      and every fewer in 1..enough { holding.leaves(fewer, needed) > 0 }
 
     enough += 1
   }
 
   Sale { trade: Trade { ..whole, shares: enough }, remainder: 0 }
+}
+
+// What would still have to be deposited after a sale, to meet the call or to end it.
+fn Holding.rest(self, sold: Shares, needed: PositiveYen) -> Int {
+  claim result == @leaves(sold, needed)
+
+  to_meet = needed - @credit(sold)
+  min(to_meet, @loan_after(sold) else to_meet)
+}
+
+// It's none if the sale would leave a position, since repaying the loan then ends no call.
+fn Holding.loan_after(self, sold: Shares) -> Int? {
+  if sold >= try @closes_out_at { -@cash - value_of(sold, @whole.price) } else { none }
 }
 
 // Predicts what `Account.act` will credit, without valuing every holding for each try. It's what's
@@ -213,6 +276,14 @@ fn value_of(shares: Shares, price: Price) -> Yen {
 
 fn with_deposit(take sale: Action, remainder: Yen) -> Way {
   if remainder == 0 { [sale] } else { [sale, :deposit(remainder)] }
+}
+
+spec fn Holding.leaves(self, sold: Int, needed: Int) -> Int {
+  if @closes_out_at is some(enough) and sold >= enough {
+    min(needed - @earns(sold), -@cash - yen_for(sold, @whole.price))
+  } else {
+    needed - @earns(sold)
+  }
 }
 
 spec fn Holding.earns(self, sold: Int) -> Int {

@@ -1,3 +1,4 @@
+import ./portfolio { Holdings }
 import ./samples { auto_at, lot, sample_policy, trade }
 
 const sample = Portfolio {
@@ -6,9 +7,9 @@ const sample = Portfolio {
   pledged: Map.of_pairs([("BANK", 100)]),
 }
 
-fn ways_at(price: Price, needed: PositiveYen) -> List<Way> {
+fn ways_at(price: Price, needed: PositiveYen, portfolio: Portfolio = sample) -> List<Way> {
   prices = auto_at(price)
-  ways_to_meet(needed, sample, sample.value(prices, sample_policy), prices, sample_policy)
+  ways_to_meet(needed, portfolio, portfolio.value(prices, sample_policy), prices, sample_policy)
 }
 
 test "each way takes just enough shares" {
@@ -27,13 +28,13 @@ test "each way takes just enough shares" {
 }
 
 test "a holding that's too small is sold whole, with a deposit for the rest" {
-  expect ways_at(700, 210_001)[2..] == [
+  expect ways_at(700, 210_001, Portfolio { ..sample, cash: -800_000 })[2..] == [
     [:sell(trade("AUTO", 1000, 700)), :deposit(1)],
     [:sell_pledged(trade("BANK", 100, 500)), :deposit(200_001)],
   ]
 }
 
-test "a worthless holding isn't offered for sale" {
+test "a worthless holding isn't offered for sale if the loan is more than the call" {
   expect not ways_at(0, 100).any(way => way[0] is :sell(_))
 }
 
@@ -79,4 +80,45 @@ test "one share can meet a call that two wouldn't" {
   valuation = portfolio.value(auto_at(1.3), sample_policy)
   expect ways_to_meet(1, portfolio, valuation, auto_at(1.3), sample_policy)[1]
     == [:sell(trade("AUTO", 1, 1.3))]
+}
+
+// The ways for a client whose only holding is 100 shares of BANK, each worth 500 yen.
+fn ways_with_loan(
+  loan: PositiveYen,
+  is_pledged: Bool,
+  needed: PositiveYen,
+  discount: Ratio = 0.2,
+) -> List<Way> {
+  shares: Holdings = Map.of_pairs([("BANK", 100)])
+  portfolio = if is_pledged {
+    Portfolio { cash: -loan, pledged: shares }
+  } else {
+    Portfolio { cash: -loan, positions: shares }
+  }
+
+  policy = Policy { ..sample_policy, collateral_discounts: Map.of_pairs([("BANK", discount)]) }
+  ways_to_meet(needed, portfolio, portfolio.value(auto_at(0), policy), auto_at(0), policy)
+    .filter(way => way[0] is not :pledge(_))
+}
+
+test "with no positions, a deposit or a sale of pledged shares need only repay the loan" {
+  expect ways_with_loan(1000, true, 5000)
+    == [[:deposit(1000)], [:sell_pledged(trade("BANK", 2, 500))]]
+  expect ways_with_loan(1001, true, 5000)
+    == [[:deposit(1001)], [:sell_pledged(trade("BANK", 3, 500))]]
+  expect ways_with_loan(1001, true, 200)
+    == [[:deposit(200)], [:sell_pledged(trade("BANK", 2, 500))]]
+}
+
+test "the only position is sold whole with the lesser of what meets the call and repays the loan" {
+  whole = Action.sell(trade("BANK", 100, 500))
+  expect ways_with_loan(50_000, false, 20_000) == [[:deposit(20_000)], [whole]]
+  expect ways_with_loan(54_999, false, 20_000)[1] == [whole, :deposit(4999)]
+  expect ways_with_loan(55_001, false, 20_000)[1] == [whole, :deposit(5000)]
+}
+
+test "a sale that earns no credit is listed just when it makes the deposit smaller" {
+  whole = Action.sell_pledged(trade("BANK", 100, 500))
+  expect ways_with_loan(69_999, true, 20_000, 0) == [[:deposit(20_000)], [whole, :deposit(19_999)]]
+  expect ways_with_loan(70_000, true, 20_000, 0) == [[:deposit(20_000)]]
 }

@@ -1,7 +1,7 @@
 // Steps in the proofs of the rules that span several calls.
 part of proved
 
-// Takes an action, which brings the call at this position nearer to being met.
+// Takes an action, which brings the call at this position nearer to being met, or ends it.
 fn pay_toward(edit book: Book, client: Str, action: Action, at: Int) {
   spec before = calls_of(old book, client)
   spec portfolio = account_of(old book, client).portfolio
@@ -14,13 +14,21 @@ fn pay_toward(edit book: Book, client: Str, action: Action, at: Int) {
 
   claim if fails { fails Refusal.too_large }
   claim book.today == (old book).today
-  claim if succeeds and relief >= 0 {
-    comes_nearer(before, calls_of(book, client), relief, at, book.today)
+  claim if succeeds {
+    now = account_of(book, client)
+    now.portfolio.cash == portfolio.cash + cash_paid_in(action)
+      and now.portfolio.positions.is_empty() == portfolio.has_no_positions_after(action)
+      and if now.portfolio.is_repaid() {
+        is_settled_on(book.today, now.ledger.calls, at)
+      } else {
+        comes_nearer(before, now.ledger.calls, relief, at, book.today)
+      }
   }
 
   proof relief_is_exact(portfolio, action, book.prices, book.policy)
   _ = book.act(client, action)
-  proof if relief >= 0 {
+  prove portfolio.after(action) returns next and identical(account_of(book, client).portfolio, next)
+  proof if not account_of(book, client).portfolio.is_repaid() {
     needed_falls(before, calls_of(book, client), relief, at, book.today)
   }
 }
@@ -35,14 +43,14 @@ spec fn comes_nearer(before: [Call], after: [Call], amount: Int, at: Int, today:
   0 <= at < before.size
     and after.size == before.size
     and if amount >= needed_for(before, at) {
-      is_met_on(today, after, at)
+      is_settled_on(today, after, at)
     } else {
-      after[at].status is :open and needed_for(after, at) == needed_for(before, at) - amount
+      after[at].status is :open and needed_for(after, at) == needed_for(before, at) - max(amount, 0)
     }
 }
 
 proof fn needed_falls(before: [Call], after: [Call], amount: Int, at: Int, today: Date) {
-  require shares_out(before, after, amount, today), 0 <= at < before.size, amount >= 0
+  require shares_out(before, after, amount, today, :open), 0 <= at < before.size
   require before[at].status is :open,
     every call in before {
       if call.status is :open { call.owed() > 0 }
@@ -54,10 +62,10 @@ proof fn needed_falls(before: [Call], after: [Call], amount: Int, at: Int, today
 }
 
 proof fn owed_falls(before: [Call], after: [Call], amount: Int, count: Int, today: Date) {
-  require shares_out(before, after, amount, today), 0 <= count <= before.size, amount >= 0
+  require shares_out(before, after, amount, today, :open), 0 <= count <= before.size
 
   claim after[..count].sum(call => call.owed())
-    == max(before[..count].sum(call => call.owed()) - amount, 0)
+    == max(before[..count].sum(call => call.owed()) - max(amount, 0), 0)
 
   if count > 0 { owed_falls(before, after, amount, count - 1, today) }
 }
