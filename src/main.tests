@@ -276,3 +276,27 @@ test "with no positions, no deposit or sale asks for more than repays the loan" 
       """)
   })
 }
+
+test "an error names the journal's line alone" with scenarios {
+  (members, message) = each(
+    (`"acton":{"deposit":1000}`, "acton isn't allowed here. Did you mean action?"),
+    (
+      `"action":{"buy":{"symbol":"AUTO","shars":1,"price":1}}`,
+      `"action.buy": shars isn't allowed here. Did you mean shares?`,
+    ),
+    (`"action":{"deposit":1},"line 1: x":1`, "the name at column 60 isn't allowed here"),
+  )
+  with_samples(() => {
+    line = `{"date":"2027-01-05","client":"ann",` + members + "}"
+    expect run_after_close([action_line(5, "ann", :deposit(1000)), line])
+      == rejected("journal line 3: {message}")
+  })
+}
+
+test "an error in the policy names the policy's own line" with scenarios {
+  with_samples(() => {
+    write_file("policy", policy_json.replace("holidays", "holydays"))
+    expect run_command("policy journal")
+      == rejected("policy: line 9: holydays isn't allowed here. Did you mean holidays?")
+  })
+}
