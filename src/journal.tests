@@ -27,3 +27,20 @@ test "a doubtful line is rejected" {
   )
   expect Entry.parse(`{"date":"2027-01-04",` + members + "}") fails json.Error { .. }
 }
+
+// Only the caller knows which line of the journal this is.
+test "no damage to a line gives an error with a line number of its own" {
+  line = each(
+    `{"date":"2027-01-04","close":{"AUTO":152.3,"BANK":500}}`,
+    `{"date":"2027-01-05","client":"ann","action":{"deposit":7}}`,
+    `{"date":"2027-01-05","client":"ann","action":{"pledge":{"symbol":"BANK","shares":3}}}`,
+    `{"date":"2027-01-05","client":"ann","action":{"buy":{"symbol":"AUTO","shares":3,"price":9}}}`,
+  )
+  for at in 0..line.size {
+    for damage in ["", "x", "xxxxxxxx", "\r", `"`, `,"x":1,`, `,"x":1}`] {
+      _ = Entry.parse("{line[..at]}{damage}{line[at + 1..]}") catch e {
+        expect not "{e}".contains("line")
+      }
+    }
+  }
+}
