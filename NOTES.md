@@ -69,3 +69,4 @@ SPEC.md leaves these open. Each has the answer that the program gives today.
   closing price, a sale can lose the client a yen, and a purchase can gain them one.
 - An action is refused, and a close fails whole, if an amount would be above 10^18 yen.
 - Client names and symbols are compared exactly as they're written.
+- An error in the journal names the journal's line, and no other.

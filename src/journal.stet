@@ -1,5 +1,6 @@
 // The command's input: a JSON object on each line, for a close or for a client's action.
 import json { Json }
+import system
 import time { Date }
 import ./margin/actions { Action }
 import ./margin/portfolio { Prices }
@@ -14,10 +15,17 @@ type Client = Text where not it.is_blank(), "can't be blank"
 // Reads strictly, since a misspelled or repeated name could otherwise lose a price or a deposit.
 pub fn Entry.parse(line: [u8]) -> Entry {
   if json.parse(line).root().get("close") is not none {
-    found = json.decode_strict<CloseLine>(line)
+    found = decode_line<CloseLine>(line)
     Entry { date: found.date, event: :close(found.close) }
   } else {
-    found = json.decode_strict<ActionLine>(line)
+    found = decode_line<ActionLine>(line)
     Entry { date: found.date, event: :action(found.client, found.action) }
+  }
+}
+
+// The decoder counts lines in the text that it's given, so it would call every line the first.
+fn decode_line<T: Json + Owned>(line: [u8]) -> T {
+  json.decode_strict<T>(line) catch e {
+    fail json.Error { ..e, reason: system.unquoted_line("{e.reason}".trim_prefix("line 1: ")) }
   }
 }
