@@ -1,30 +1,7 @@
 # Notes
 
 ## Open questions
-SPEC.md leaves these open. Each has the answer that the program gives today.
-
-- **What is a ratio measured against?** The market value of the shares bought on margin, with
-  unrealized gains counted. A firm that measures against contract value would get other amounts.
-  There are no short positions, interest, fees or stock splits.
-- **What is a sale worth against a call?** What it takes off the shortfall, at the price that it
-  really fetched. At the last closing price, that's the restore ratio's share of the proceeds. A
-  gain or a loss since that close is added in full, since it's now cash. But so far as a loss only
-  undoes a recovery that the calls weren't credited with, it's already called for and isn't charged.
-- **Is a gain on a sale a price recovery?** No, so it counts even where a recovery cancels nothing.
-  After a close at 750, 158 shares sold at 1,000 earn 75,050 yen. After a close at 1,000, they earn
-  47,400. The alternative is to credit only the restore ratio's share of the proceeds, always.
-- **Is the smallest sale the one to report?** It's what is reported. Where a price has a fraction
-  and each share earns under a yen, a slightly larger sale can earn a yen less and leave the call
-  open. The alternative is to report a sale beyond which every larger one is enough too.
-- **How far must prices recover,** where the policy lets that cancel calls? All the way to the
-  restore ratio, at a close. A partial recovery changes no call.
-- **Does the oldest call come first even if a newer one is due sooner?** Yes, and for sales too. So
-  meeting an urgent call takes meeting every older one.
-- **Are overlapping late calls one late response or several?** Each call counts, once. While an
-  account is below the maintenance ratio, any further fall opens another call. So one late deposit
-  can meet calls for 75,000 and 700 yen, and be two late responses.
-- **Can the policy change?** Not within one book. Replaying a journal under an edited policy applies
-  the edit to the past too.
+None.
 
 ## Rules that must always hold
 1. The same shortfall is never demanded twice.
@@ -35,10 +12,31 @@ SPEC.md leaves these open. Each has the answer that the program gives today.
 6. Forced selling never begins until a call's deadline has passed.
 7. A client who does what the report says has met or ended the call.
 8. Buying below the last close never lets a client borrow against a gain that no close has shown.
-9. No call stays open for a client with no positions and no loan, and no action of a client's ends an
-   unmet call in any other way.
+9. No call stays open for a client with no positions and no loan, and no action of a client's ends
+   an unmet call in any other way.
 
 ## Other rules
+- A ratio is measured against the market value of the shares bought on margin, with unrealized gains
+  counted. There are no short positions, interest, fees or stock splits.
+- A sale is worth what it takes off the shortfall, at the price that it really fetched. At the last
+  closing price, that's the restore ratio's share of the proceeds. A gain or a loss since that close
+  is added in full, since it's now cash. But so far as a loss only undoes a recovery that the calls
+  weren't credited with, it's already called for and isn't charged.
+- A gain on a sale isn't a price recovery, so it counts even where a recovery cancels nothing. After
+  a close at 750, 158 shares sold at 1,000 earn 75,050 yen. After a close at 1,000, they earn
+  47,400.
+- The report gives the smallest sale that's enough. Where a price has a fraction and each share
+  earns under a yen, a slightly larger sale can earn a yen less and leave the call open.
+- Where the policy lets a recovery cancel calls, it has to be all the way to the restore ratio, at a
+  close. A partial recovery changes no call.
+- The oldest call comes first even if a newer one is due sooner, and for sales too. So meeting an
+  urgent call takes meeting every older one.
+- Each late call counts once, even where calls overlap. While an account is below the maintenance
+  ratio, any further fall opens another call. So one late deposit can meet calls for 75,000 and 700
+  yen, and be two late responses.
+- A book has one policy. Replaying a journal under an edited policy applies the edit to the past
+  too.
+- The library is imported by its path, and isn't a package for `stet add`.
 - A call may be met until the end of its due date. From the next calendar day it's overdue, and it
   counts as late even if it's then met, canceled or ended by repayment.
 - A deposit or a sale that leaves no positions, and cash of zero or more, is credited as usual. Then

@@ -112,9 +112,9 @@ several calls of the library are in [proved.stet](src/margin/proved.stet).
 
 **Repayment**
 - No call is ever open for a client with no positions and no loan.
-- A deposit or a sale that leaves a client so is credited as any other is. Then each call that's still
-  open is marked as repaid, with no further credit, and the outcome lists just those, oldest first.
-  No action ends an unmet call in any other way.
+- A deposit or a sale that leaves a client so is credited as any other is. Then each call that's
+  still open is marked as repaid, with no further credit, and the outcome lists just those, oldest
+  first. No action ends an unmet call in any other way.
 
 **Restrictions and refusals**
 - The date on a met, canceled or repaid call is the day that it happened. It's late just when that's
@@ -160,4 +160,4 @@ above 10^18 yen, or a number of shares that doesn't fit in 64 bits.
 - The whole command: reading the policy and the journal, passing them to the library, and the words
   and numbers that it prints. It's tested by examples, and on a year of closes for 10,000 clients.
 
-[NOTES.md](NOTES.md) has the open questions and the smaller rules.
+[NOTES.md](NOTES.md) has the rules that must always hold, and the smaller ones.
