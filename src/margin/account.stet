@@ -13,7 +13,7 @@ import ./restrictions { Standing, is_on_time, restricts_on }
 pub type Account {
   pub readonly portfolio: Portfolio,
   pub readonly ledger: Ledger,
-  // The lowest price that the client has paid for each security since a close last gave it one.
+  // For each security that the client has bought below its last close, the lowest price they paid.
   pub readonly lowest_paid: Prices = Map(),
 }
   // No call stays open for a client with no positions and no loan.
@@ -184,19 +184,25 @@ internal fn Account.act(
     earned = max(earned, min(at_own_price, @ledger.owed() - still_missing))
   }
 
-  if action is :buy(trade) {
+  if action is :buy(trade) and trade.price < prices[trade.symbol] {
     @lowest_paid[trade.symbol] = min(trade.price, @lowest_paid.get(trade.symbol) else trade.price)
   }
 
+  // An account that was repaid already has no open call to look for.
+  prove if @portfolio.is_repaid() {
+    every call in @ledger.calls { call.status is not :open }
+  }
+
+  repays = next.is_repaid() and not @portfolio.is_repaid()
   @portfolio = next
-  settle_calls(edit @ledger, max(earned, 0), @portfolio.is_repaid(), today)
+  settle_calls(edit @ledger, max(earned, 0), repays, today)
 }
 
-fn settle_calls(edit ledger: Ledger, earned: Yen, is_repaid: Bool, today: Date) -> Outcome {
-  claim is_credited(earned, is_repaid, old ledger, ledger, result, today)
+fn settle_calls(edit ledger: Ledger, earned: Yen, repays: Bool, today: Date) -> Outcome {
+  claim is_credited(earned, repays, old ledger, ledger, result, today)
 
   credits = ledger.credit(earned, today)
-  if not is_repaid { return Outcome { credits } }
+  if not repays { return Outcome { credits } }
 
   spec credited = ledger.calls
   repaid = ledger.repay_open(today)
@@ -248,7 +254,7 @@ pub spec fn follows_action(
   was.portfolio.after(action) returns settled
     and identical(now.portfolio, settled)
     and every symbol: Text {
-      now.lowest_paid.get(symbol) == paid_after(action, was.lowest_paid, symbol)
+      now.lowest_paid.get(symbol) == paid_after(symbol, action, was.lowest_paid, prices)
     }
     and was.portfolio.value(prices, policy) returns before
     and now.portfolio.value(prices, policy) returns after

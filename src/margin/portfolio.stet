@@ -129,9 +129,11 @@ pub fn Portfolio.value_at_trade(self, trade: Trade, prices: Prices, policy: Poli
   @value_by(policy, symbol => if symbol == trade.symbol { trade.price } else { prices.get(symbol) })
 }
 
-// The lowest price that will have been paid for a security once the action is taken, if any.
-pub spec fn paid_after(action: Action, paid: Prices, symbol: Str) -> Price? {
-  if action is :buy(trade) and trade.symbol == symbol {
+// The lowest price below the last close that will have been paid for a security after the action.
+pub spec fn paid_after(symbol: Str, action: Action, paid: Prices, prices: Prices) -> Price? {
+  if action is :buy(trade)
+      and trade.symbol == symbol
+      and trade.price < (prices.get(symbol) else 0) {
     min(trade.price, paid.get(symbol) else trade.price)
   } else {
     paid.get(symbol)
@@ -140,7 +142,7 @@ pub spec fn paid_after(action: Action, paid: Prices, symbol: Str) -> Price? {
 
 pub spec fn lowest_price(symbol: Str, action: Action, paid: Prices, prices: Prices) -> Price {
   last = prices.get(symbol) else 0
-  min(last, paid_after(action, paid, symbol) else last)
+  min(last, paid_after(symbol, action, paid, prices) else last)
 }
 
 // The value if no security were above its price in `paid`, or what the action would pay for it.
