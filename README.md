@@ -123,8 +123,8 @@ several calls of the library are in [proved.stet](src/margin/proved.stet).
   policy's span and the restriction hasn't run out. So one whose calls were all on time never is.
 - A restricted client can't buy. A purchase, withdrawal or release is accepted only if no call is
   open and it leaves the initial ratio, with each security at the lowest of its last close and every
-  price that the client has paid for it since. So in no history is anything lent against a gain that
-  no close has shown. A price that was paid stops counting just when a close gives another.
+  price that the client has paid for it since. So buying below the close never lets a client borrow
+  against the gain. What was paid stops counting just when a close gives that security a price.
 - A deposit, a pledge of a priced and accepted security, or a sale of shares that the client has is
   refused only if an amount would be too large.
 - A close fails only if an amount would be too large, or a deadline would be after the year 9999.
