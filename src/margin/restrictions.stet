@@ -27,6 +27,8 @@ pub fn may_force_sale(call: Call, today: Date) -> Bool {
 
 // A call that was ever overdue stays late, however it ends.
 fn is_late(call: Call, today: Date) -> Bool {
+  claim result == not is_on_time(call, today)
+
   match call.status {
     :open => is_overdue(call, today)
     :met(ended) | :canceled(ended) | :repaid(ended) => ended > call.deadline.due
