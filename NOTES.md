@@ -1,7 +1,9 @@
 # Notes
 
 ## Open questions
-None.
+- When selling everything isn't enough, should a plan leave out a sale that doesn't make its deposit
+  any smaller, such as one of worthless shares? Today it sells those too. So "no fewer lots in its
+  last sale would do" is read as a rule for the plans that end with a sale.
 
 ## Rules that must always hold
 1. The same shortfall is never demanded twice.
@@ -9,11 +11,15 @@ None.
 3. Deposits meet the oldest call first.
 4. The credited amounts add up exactly, in whole yen.
 5. A client who meets every call on time is never restricted, and a restricted client can't buy.
-6. Forced selling never begins until a call's deadline has passed.
-7. A client who does what the report says has met or ended the call.
+6. Forced selling never begins until a call's deadline has passed. A forced plan's newest call always
+   allows forced selling.
+7. A client who does what the report says has met or ended the call. So has one whose plan is
+   recorded as printed, with nothing in between, unless a step is refused as too large.
 8. Buying below the last close never lets a client borrow against a gain that no close has shown.
 9. No call stays open for a client with no positions and no loan, and no action of a client's ends
    an unmet call in any other way.
+10. A plan never sells too much. Nothing follows the step that's enough, and no fewer lots in its
+    last sale would do.
 
 ## Other rules
 - A ratio is measured against the market value of the shares bought on margin, with unrealized gains
@@ -25,8 +31,10 @@ None.
 - A gain on a sale isn't a price recovery, so it counts even where a recovery cancels nothing. After
   a close at 750, 158 shares sold at 1,000 earn 75,050 yen. After a close at 1,000, they earn
   47,400.
-- The report gives the smallest sale that's enough. Where a price has a fraction and each share
-  earns under a yen, a slightly larger sale can earn a yen less and leave the call open.
+- A suggested sale is whole board lots, or else the whole holding with its odd shares. So of 275
+  shares in lots of 100 it's 100, 200 or 275, and never 75 or 175. A holding's *least sale* is the
+  smallest such sale that's enough. Where a price has a fraction and each share earns under a yen, a
+  slightly larger sale can earn a yen less and leave the call open.
 - Where the policy lets a recovery cancel calls, it has to be all the way to the restore ratio, at a
   close. A partial recovery changes no call.
 - The oldest call comes first even if a newer one is due sooner, and for sales too. So meeting an
@@ -59,7 +67,17 @@ None.
 - Entries of one date apply in the order given.
 - A way is enough if it meets the call or ends it. A whole holding with a deposit names the smallest
   deposit that's then enough, and is listed just when that's less than the plain deposit.
-- The ways to meet a call assume the last closing prices, and count single shares, not board lots.
+- Ways and plans assume the last closing prices. Suggested pledges count single shares, and the
+  journal takes any number of shares, whatever the board lot.
+- A plan sells positions first, and pledged shares only once no position is left, even a worthless
+  one. If any holding whose turn it is would be enough alone, the plan ends with the least sale that
+  raises the fewest yen. Otherwise it sells all of the one with the greatest market value, and goes
+  on. If selling everything isn't enough, it ends with the smallest deposit that's then enough.
+- A plan compares market values and proceeds in whole yen, and pledged shares before their discount.
+  A tie goes to the symbol that the ways list first.
+- A forced plan goes through the newest call that allows forced selling. It takes in the older
+  calls, due or not, and leaves out the newer ones. If any open call is outside it, a voluntary plan
+  goes through the newest open call. Each starts from the account as it stands.
 - Pledges are suggested only for securities that the client already has. The library's
   `ways.pledge_to_meet` answers for any other.
 - Prices and ratios have up to four decimal places. Each holding's value, its discounted value and
