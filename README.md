@@ -32,6 +32,8 @@ and no loan, the calls that are still open end by *repayment*.
 | `days_to_forced_selling` | Business days from the due date until selling may be forced |
 | `holidays` | Dates that, like weekends, aren't business days. Optional |
 | `recovery_cancels_calls` | Whether a close at or above the restore ratio cancels open calls. False by default |
+| `board_lot` | A suggested sale is a multiple of this many shares, or else a whole holding. 1 by default |
+| `board_lot_by_symbol` | Other lots for some symbols, as in `{"REIT": 1}`. Optional |
 | `restriction` | `late_calls` that were due within a span of `within_days` calendar days restrict a client for `lasts_days` after the last was due |
 
 Each line of the [journal](sample/journal.jsonl) has a `date`, and either a `close` or a `client`
@@ -138,8 +140,9 @@ several calls of the library are in [proved.stet](src/margin/proved.stet).
 - A client who takes any way that it lists, with nothing in between, has met or ended that call and
   every older one. The exception is a way that's refused because an amount would be too large.
 - A cash deposit is always listed. Each way is the smallest deposit, pledge or sale of its kind
-  that meets the call or ends it. Or else it's the sale of a whole holding and the smallest deposit
-  that's then enough, which is less than the plain deposit.
+  that meets the call or ends it, where a sale is whole board lots or a whole holding. Or else it's
+  the sale of a whole holding and the smallest deposit that's then enough, which is less than the
+  plain deposit.
 
 ## Where the proofs stop
 

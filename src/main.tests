@@ -300,3 +300,55 @@ test "an error in the policy names the policy's own line" with scenarios {
       == rejected("policy: line 9: holydays isn't allowed here. Did you mean holidays?")
   })
 }
+
+// Replaces the policy with the sample's and more settings.
+fn add_to_policy(settings: Str) {
+  write_file("policy", policy_json.replace(`"holidays"`, "{settings}, \"holidays\""))
+}
+
+fn run_journal(lines: [Text], options: Str = "") -> CommandResult {
+  run_command("policy {options}", input: lines.join("\n"))
+}
+
+test "the ways sell board lots, though the journal takes any number of shares" with scenarios {
+  with_samples(() => {
+    add_to_policy(`"board_lot": 100, "board_lot_by_symbol": {"BANK": 10}`)
+    result = run_journal([
+      close_line(4, `"AUTO":1000,"GAME":1000,"BANK":500`),
+      action_line(4, "ann", :deposit(110_000)),
+      action_line(4, "ann", :pledge(lot("BANK", 1000))),
+      action_line(4, "ann", :buy(trade("AUTO", 1000, 1000))),
+      action_line(4, "ann", :buy(trade("GAME", 275, 1000))),
+      close_line(5, `"AUTO":790,"GAME":790`),
+      action_line(6, "ann", :sell(trade("AUTO", 37, 790))),
+    ])
+    expect result == printed(0, """
+      2027-01-05 ann: call 1 opened for 59,925 yen, due 2027-01-07
+      2027-01-06 ann: sell 37 x AUTO at 790: 8,769 yen to call 1 (51,156 yen left)
+
+      Accounts on 2027-01-06
+      ann: not restricted
+        collateral 242,250 yen, positions 978,020 yen
+        call 1 of 2027-01-05: 51,156 yen left of 59,925 yen, due 2027-01-07
+          forced selling may begin 2027-01-08
+          to meet it, do one of these:
+            deposit 51,156 yen
+            pledge 128 x BANK
+            sell 300 x AUTO at 790
+            sell 275 x GAME at 790
+            sell pledged 520 x BANK at 500
+      """)
+  })
+}
+
+test "a board lot is a whole number from 1 up" with scenarios {
+  bad = each("0", "-100", "1.5", `"100"`, "null")
+  settings = each("\"board_lot\": {bad}", "\"board_lot_by_symbol\": \{\"AUTO\": {bad}}")
+  with_samples(() => {
+    add_to_policy(settings)
+    result = run_command("policy journal")
+    expect result.exit_code == 2 and result.stdout == ""
+    expect result.stderr.starts_with("margin-calls: policy: ")
+      and result.stderr.contains("board_lot")
+  })
+}

@@ -35,6 +35,7 @@ fn any_policy(edit rng: random.Rng) -> Policy {
       ("AUTO", any_ratio(edit rng)),
       ("BANK", any_ratio(edit rng)),
     ]),
+    board_lot_by_symbol: Map.of_pairs([("BANK", any_size(Int.max_value(), edit rng))]),
   }
 }
 

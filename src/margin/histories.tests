@@ -1,11 +1,11 @@
 // Runs long random histories through a book, and checks it after every step.
 import random
 import ./account { Change }
-import ./actions { Action }
+import ./actions { Action, Trade }
 import ./book { Book }
 import ./calls { Call }
 import ./model { Debt, Model, News }
-import ./money { Price, Ratio }
+import ./money { PositiveShares, Price, Ratio }
 import ./policy { Policy, RestrictionRule, UrgentRule }
 import ./portfolio { Prices }
 import ./report { Statement, each_statement, statement }
@@ -47,6 +47,16 @@ fn random_policy(edit rng: random.Rng) -> Policy {
   }
 }
 
+// A third of the histories count single shares.
+fn with_lots(take policy: Policy, seed: Int) -> Policy {
+  if seed % 3 == 0 { return policy }
+  Policy {
+    ..policy,
+    board_lot: 2 + seed % 10,
+    board_lot_by_symbol: Map.of_pairs([("BANK", 1 + seed % 4)]),
+  }
+}
+
 fn moved(price: Price, edit rng: random.Rng) -> Price {
   Price.units(price.units * (84 + rng.below(31)) / 100)
 }
@@ -79,7 +89,7 @@ fn random_action(market: Market, prices: Prices, edit rng: random.Rng) -> Action
 // Takes the same steps in a book and in a model of each client, and calls `inspect` after each.
 fn run_history(market: Market, seed: Int, inspect: fn(Book, Statement, Model)) {
   var rng = random.new(seed)
-  var book = Book(random_policy(edit rng), january(4))
+  var book = Book(with_lots(random_policy(edit rng), seed), january(4))
   var models = clients.map(_ => Model { policy: book.policy, today: book.today })
   var prices: Prices = Map.of_pairs([("AUTO", 300), ("BANK", 152.3), ("CHIP", 710)])
   for _, edit price in prices { price = Price.units(price.units / market.divisor) }
@@ -181,15 +191,21 @@ fn after_following(take book: Book, client: Str, way: Way) -> Book {
   book
 }
 
-// The same way, with one yen or one share less in its last action.
-fn just_short(take way: Way) -> Way {
+// The same sale without its odd shares, or else with one lot less.
+fn one_lot_less(sale: Trade, policy: Policy) -> Trade? {
+  board_lot = policy.board_lot_by_symbol.get(sale.symbol) else policy.board_lot
+  Trade { ..sale, shares: try PositiveShares.of((sale.shares - 1) / board_lot * board_lot) }
+}
+
+// The same way, with one yen, one pledged share or one sold lot less in its last action.
+fn just_short(take way: Way, policy: Policy) -> Way {
   match way.pop() {
     some(:deposit(yen)) if yen > 1 => way.push(:deposit(yen - 1))
     some(:pledge(all)) if all.shares > 1 => way.push(:pledge(lot(all.symbol, all.shares - 1)))
-    some(:sell(all)) if all.shares > 1 =>
-      way.push(:sell(trade(all.symbol, all.shares - 1, all.price)))
-    some(:sell_pledged(all)) if all.shares > 1 =>
-      way.push(:sell_pledged(trade(all.symbol, all.shares - 1, all.price)))
+    some(:sell(all)) => if one_lot_less(all, policy) is some(less) { way.push(:sell(less)) }
+    some(:sell_pledged(all)) => if one_lot_less(all, policy) is some(less) {
+      way.push(:sell_pledged(less))
+    }
     else => {}
   }
 
@@ -215,7 +231,7 @@ test "each reported way meets or ends its call, with nothing to spare and no sec
 
         if is_fully_called { expect calls_nothing_more(done, found.client) }
 
-        short = after_following(book, found.client, just_short(way))
+        short = after_following(book, found.client, just_short(way, book.policy))
         expect short.accounts[found.client].ledger.calls[at].status == :open
       }
     }
@@ -261,7 +277,7 @@ test "a statement lists just the pledges that earn anything and the sales that s
 
     for open in found.open_calls {
       helpful = sales.filter(sale => {
-        done = after_following(book, found.client, [sale] + just_short(open.ways[0]))
+        done = after_following(book, found.client, [sale] + just_short(open.ways[0], book.policy))
         done.accounts[found.client].ledger.calls[open.call.number - 1].status is not :open
       })
 

@@ -2,7 +2,7 @@
 import json { Json }
 import time { Date }
 import ./calendar { Days, Deadline, business_days_between, is_nth_business_day, last_date }
-import ./money { Ratio }
+import ./money { PositiveShares, Ratio }
 
 // Each ratio is of an account's collateral to the market value of its positions.
 pub data Policy {
@@ -16,6 +16,8 @@ pub data Policy {
   holidays: Set<Date> = Set(),
   recovery_cancels_calls: Bool = false,
   restriction: RestrictionRule,
+  board_lot: PositiveShares = 1,  // Sales are suggested in multiples of this.
+  board_lot_by_symbol: Map<Text, PositiveShares> = Map(),
 }
   // Otherwise an account could be called as soon as it had bought, or had met a call.
   where maintenance_ratio <= restore_ratio <= initial_ratio,
@@ -31,6 +33,13 @@ pub type CallCount = Int where it >= 1
 // This many late calls, all due within a span of calendar days, restrict a client for `lasts_days`
 // calendar days after the last of them was due.
 pub data RestrictionRule { late_calls: CallCount, within_days: Days, lasts_days: Days }
+
+pub fn Policy.board_lot_of(self, symbol: Str) -> PositiveShares {
+  claim result
+    == if @board_lot_by_symbol.has(symbol) { @board_lot_by_symbol[symbol] } else { @board_lot }
+
+  @board_lot_by_symbol.get(symbol) else @board_lot
+}
 
 // The deadlines of the calls that open on one day.
 pub data Deadlines { usual: Deadline, urgent: Deadline }

@@ -10,8 +10,9 @@ import ./portfolio { Portfolio, Prices, Valuation, cash_paid_in, held, positions
 // Actions that are enough together.
 pub type Way = List<Action>
 
-// One action is enough, and a smaller one wouldn't be. Or else a whole holding is sold, and exactly
-// the rest is deposited, which is less than a deposit alone would be.
+// One action is enough, and a smaller one wouldn't be, counting only sales in board lots. Or else a
+// whole holding is sold, and exactly the rest is deposited, which is less than a deposit alone
+// would be.
 pub spec fn is_just_enough(
   way: [Action],
   needed: Int,
@@ -22,11 +23,14 @@ pub spec fn is_just_enough(
   way.first() is some(action)
     and portfolio.can_offer(action, prices, policy)
     and is_at_close(action, prices)
+    and (is_in_lots(action, policy) or sells_out(portfolio, action))
     and {
       rest = rest_after(action, needed, portfolio, prices, policy)
       if way.size == 1 {
         rest <= 0 and every other: Action {
-          if is_less_of(other, action) { rest_after(other, needed, portfolio, prices, policy) > 0 }
+          if is_less_of(other, action) and is_in_lots(other, policy) {
+            rest_after(other, needed, portfolio, prices, policy) > 0
+          }
         }
       } else {
         way.size == 2
@@ -57,6 +61,12 @@ pub spec fn rest_after(
 
 pub spec fn is_at_close(action: Action, prices: Prices) -> Bool {
   if action is :sell(trade) | :sell_pledged(trade) { prices.get(trade.symbol) == trade.price }
+}
+
+spec fn is_in_lots(action: Action, policy: Policy) -> Bool {
+  if action is :sell(trade) | :sell_pledged(trade) {
+    trade.shares % policy.board_lot_of(trade.symbol) == 0
+  }
 }
 
 spec fn sells_out(portfolio: Portfolio, action: Action) -> Bool {
@@ -109,6 +119,7 @@ internal fn ways_to_meet(
     whole = Trade { symbol, shares: portfolio.positions[symbol], price: prices[symbol] }
     holding = Holding {
       whole,
+      board_lot: policy.board_lot_of(symbol),
       base: valuation.positions,
       ratio: policy.restore_ratio,
       cash,
@@ -130,6 +141,7 @@ internal fn ways_to_meet(
     whole = Trade { symbol, shares: portfolio.pledged[symbol], price: prices[symbol] }
     holding = Holding {
       whole,
+      board_lot: policy.board_lot_of(symbol),
       base: value_of(whole.shares, whole.price),
       ratio: policy.collateral_discounts[symbol],
       cash,
@@ -176,14 +188,15 @@ data Sale { trade: Trade, remainder: Yen }
 // client: the restore ratio of all the positions, or the discount on one pledged security.
 data Holding {
   whole: Trade,
+  board_lot: PositiveShares,
   base: Yen,
   ratio: Ratio,
   cash: Balance,           // The client's, before any sale.
   closes_out_at: Shares?,  // Selling this many or more leaves the client with no positions.
 }
 
-// Sells just enough of a holding, or else all of it. Returns none if that would leave as much to
-// deposit as selling nothing.
+// Sells just enough lots of a holding, or else all of it. Returns none if that would leave as much
+// to deposit as selling nothing.
 fn plan_sale(needed: PositiveYen, holding: Holding) -> Sale? {
   proved require yen_for(holding.whole.shares, holding.whole.price) <= holding.base
   proved require holding.leaves(0, needed) > 0
@@ -194,9 +207,9 @@ fn plan_sale(needed: PositiveYen, holding: Holding) -> Sale? {
     sold = sale.trade.shares
     sale.trade == Trade { ..holding.whole, shares: sold }
       and if sale.remainder == 0 {
-        sold <= holding.whole.shares
+        holding.may_sell(sold)
           and holding.leaves(sold, needed) <= 0
-          and every fewer in 1..sold { holding.leaves(fewer, needed) > 0 }
+          and holding.needs_at_least(sold, needed)
       } else {
         sold == holding.whole.shares and sale.remainder == holding.leaves(sold, needed)
       }
@@ -223,20 +236,31 @@ fn plan_sale(needed: PositiveYen, holding: Holding) -> Sale? {
     }
   }
 
-  // This takes under 10,000 steps, since a multiple of 10,000 shares loses nothing to rounding.
   prove every fewer in 1..enough { holding.leaves(fewer, needed) > 0 } by {
     earns_no_more_than_is_freed(holding, fewer, too_few)
   }
 
-  while holding.rest(enough, needed) > 0 {
+  // This takes under 10,000 steps, since a multiple of 10,000 shares loses nothing to rounding.
+  var shares = holding.round_up(enough)
+  while holding.rest(shares, needed) > 0 {
     // No smaller sale would do, and selling everything would.
-    invariant 1 <= enough <= whole.shares
-      and every fewer in 1..enough { holding.leaves(fewer, needed) > 0 }
+    invariant holding.may_sell(shares) and holding.needs_at_least(shares, needed)
 
-    enough += 1
+    shares = holding.round_up(shares + 1)
   }
 
-  Sale { trade: Trade { ..whole, shares: enough }, remainder: 0 }
+  Sale { trade: Trade { ..whole, shares }, remainder: 0 }
+}
+
+// Rounds up to whole lots, or to the whole holding if that's less.
+fn Holding.round_up(self, shares: PositiveShares) -> PositiveShares {
+  proved require shares <= @whole.shares
+
+  claim result >= shares and @may_sell(result)
+  claim every fewer in shares..result { fewer % @board_lot != 0 }
+
+  odd = shares % @board_lot
+  if odd == 0 { shares } else { shares + min(@board_lot - odd, @whole.shares - shares) }
 }
 
 // What would still have to be deposited after a sale, to meet the call or to end it.
@@ -276,6 +300,17 @@ fn value_of(shares: Shares, price: Price) -> Yen {
 
 fn with_deposit(take sale: Action, remainder: Yen) -> Way {
   if remainder == 0 { [sale] } else { [sale, :deposit(remainder)] }
+}
+
+spec fn Holding.may_sell(self, sold: Int) -> Bool {
+  sold == @whole.shares or (1 <= sold < @whole.shares and sold % @board_lot == 0)
+}
+
+// No smaller number of whole lots is enough.
+spec fn Holding.needs_at_least(self, sold: Int, needed: Int) -> Bool {
+  every fewer in 1..sold {
+    if fewer % @board_lot == 0 { @leaves(fewer, needed) > 0 }
+  }
 }
 
 spec fn Holding.leaves(self, sold: Int, needed: Int) -> Int {

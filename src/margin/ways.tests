@@ -27,6 +27,28 @@ test "each way takes just enough shares" {
   ]
 }
 
+fn ways_in_lots(board_lot: PositiveShares, needed: PositiveYen) -> List<Way> {
+  policy = Policy { ..sample_policy, board_lot, board_lot_by_symbol: Map.of_pairs([("BANK", 30)]) }
+  ways_to_meet(needed, sample, sample.value(auto_at(700), policy), auto_at(700), policy)
+}
+
+test "a sale is in its symbol's board lots, and a pledge in single shares" {
+  expect ways_in_lots(100, 8401) == [
+    [:deposit(8401)],
+    [:pledge(lot("BANK", 22))],
+    [:sell(trade("AUTO", 100, 700))],
+    [:sell_pledged(trade("BANK", 90, 500))],
+  ]
+  expect ways_in_lots(100, 21_000)[2] == [:sell(trade("AUTO", 100, 700))]
+  expect ways_in_lots(100, 21_001)[2] == [:sell(trade("AUTO", 200, 700))]
+}
+
+test "odd shares are sold only with the whole holding" {
+  expect ways_in_lots(100, 1000)[3] == [:sell_pledged(trade("BANK", 30, 500))]
+  expect ways_in_lots(100, 9001)[3] == [:sell_pledged(trade("BANK", 100, 500))]
+  expect ways_in_lots(each(1001, Int.max_value()), 1)[2] == [:sell(trade("AUTO", 1000, 700))]
+}
+
 test "a holding that's too small is sold whole, with a deposit for the rest" {
   expect ways_at(700, 210_001, Portfolio { ..sample, cash: -800_000 })[2..] == [
     [:sell(trade("AUTO", 1000, 700)), :deposit(1)],
@@ -59,13 +81,16 @@ fn taken_off(action: Action, prices: Prices) -> Int {
 }
 
 test "no smaller sale than the reported one would do, at any price up to 3 yen" {
+  policy = Policy { ..sample_policy, board_lot: each(1, 2, 5, 12, 13) }
   for hundredths in 1..=300 {
     prices: Prices = Map.of_pairs([("BANK", Price.units(hundredths * 100))])
     valuation = penny_stock.value(prices, sample_policy)
     for needed in 1..=8 {
-      for way in ways_to_meet(needed, penny_stock, valuation, prices, sample_policy) {
+      for way in ways_to_meet(needed, penny_stock, valuation, prices, policy) {
         [:sell(sale) | :sell_pledged(sale)] = way else continue
+        expect sale.shares % policy.board_lot == 0 or sale.shares == 12
         for shares in 1..=sale.shares {
+          if shares < sale.shares and shares % policy.board_lot != 0 { continue }
           tried = Trade { ..sale, shares }
           action: Action = if way[0] is :sell(_) { :sell(tried) } else { :sell_pledged(tried) }
           expect (taken_off(action, prices) >= needed) == (shares == sale.shares)
