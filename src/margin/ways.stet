@@ -1,9 +1,7 @@
 // The ways to earn a given credit or else repay the loan, at the last closing prices.
 import ./actions { Action, Lot, Trade }
-import ./money {
-  Balance, PositiveShares, PositiveYen, Price, Ratio, Shares, Yen, discounted, portion, required,
-  yen_for,
-}
+import ./holding { Holding, least_sale }
+import ./money { PositiveYen, Shares, Yen, discounted, yen_for }
 import ./policy { Policy }
 import ./portfolio { Portfolio, Prices, Valuation, cash_paid_in, held, positions_value }
 
@@ -117,16 +115,9 @@ internal fn ways_to_meet(
     invariant every way in ways { is_just_enough(way, needed, portfolio, prices, policy) }
 
     whole = Trade { symbol, shares: portfolio.positions[symbol], price: prices[symbol] }
-    holding = Holding {
-      whole,
-      board_lot: policy.board_lot_of(symbol),
-      base: valuation.positions,
-      ratio: policy.restore_ratio,
-      cash,
-      closes_out_at: if portfolio.positions.size == 1 { whole.shares } else { none },
-    }
-
-    sale = plan_sale(needed, holding) else continue
+    holding =
+      Holding.position(whole, valuation.positions, portfolio.positions.size == 1, cash, policy)
+    sale = sale_toward(needed, holding) else continue
     prove every sold: Int {
       holding.earns(sold)
         == yen_for(sold, prices[symbol]) + portfolio.relief_of_bought(symbol, -sold, prices, policy)
@@ -139,16 +130,8 @@ internal fn ways_to_meet(
     invariant every way in ways { is_just_enough(way, needed, portfolio, prices, policy) }
 
     whole = Trade { symbol, shares: portfolio.pledged[symbol], price: prices[symbol] }
-    holding = Holding {
-      whole,
-      board_lot: policy.board_lot_of(symbol),
-      base: value_of(whole.shares, whole.price),
-      ratio: policy.collateral_discounts[symbol],
-      cash,
-      closes_out_at: if has_positions { none } else { 0 },
-    }
-
-    sale = plan_sale(needed, holding) else continue
+    holding = Holding.pledged(whole, has_positions, cash, policy)
+    sale = sale_toward(needed, holding) else continue
     prove every sold in 0..=holding.whole.shares {
       holding.earns(sold)
         == yen_for(sold, prices[symbol])
@@ -184,20 +167,9 @@ pub fn pledge_to_meet(
 // `remainder` is what's still needed after the trade.
 data Sale { trade: Trade, remainder: Yen }
 
-// Shares that could be sold. They're part of a value, `base`, of which `ratio` is held against the
-// client: the restore ratio of all the positions, or the discount on one pledged security.
-data Holding {
-  whole: Trade,
-  board_lot: PositiveShares,
-  base: Yen,
-  ratio: Ratio,
-  cash: Balance,           // The client's, before any sale.
-  closes_out_at: Shares?,  // Selling this many or more leaves the client with no positions.
-}
-
 // Sells just enough lots of a holding, or else all of it. Returns none if that would leave as much
 // to deposit as selling nothing.
-fn plan_sale(needed: PositiveYen, holding: Holding) -> Sale? {
+fn sale_toward(needed: PositiveYen, holding: Holding) -> Sale? {
   proved require yen_for(holding.whole.shares, holding.whole.price) <= holding.base
   proved require holding.leaves(0, needed) > 0
 
@@ -219,123 +191,9 @@ fn plan_sale(needed: PositiveYen, holding: Holding) -> Sale? {
   remainder = holding.rest(whole.shares, needed)
   if remainder >= holding.rest(0, needed) { return none }
   if remainder > 0 { return Sale { trade: whole, remainder } }
-
-  // A sale's credit can fall as it grows, so this searches on what's freed and on the loan
-  // that's repaid, which can't.
-  var too_few = 0, enough = whole.shares
-  while enough - too_few > 1 {
-    invariant 0 <= too_few < enough <= whole.shares and holding.frees(too_few) < needed
-    invariant holding.loan_after(too_few) is none
-      or holding.cash + yen_for(too_few, whole.price) < 0
-
-    middle = too_few + (enough - too_few) / 2
-    if holding.freed(middle) >= needed or (holding.loan_after(middle) is some(loan) and loan <= 0) {
-      enough = middle
-    } else {
-      too_few = middle
-    }
-  }
-
-  prove every fewer in 1..enough { holding.leaves(fewer, needed) > 0 } by {
-    earns_no_more_than_is_freed(holding, fewer, too_few)
-  }
-
-  // This takes under 10,000 steps, since a multiple of 10,000 shares loses nothing to rounding.
-  var shares = holding.round_up(enough)
-  while holding.rest(shares, needed) > 0 {
-    // No smaller sale would do, and selling everything would.
-    invariant holding.may_sell(shares) and holding.needs_at_least(shares, needed)
-
-    shares = holding.round_up(shares + 1)
-  }
-
-  Sale { trade: Trade { ..whole, shares }, remainder: 0 }
-}
-
-// Rounds up to whole lots, or to the whole holding if that's less.
-fn Holding.round_up(self, shares: PositiveShares) -> PositiveShares {
-  proved require shares <= @whole.shares
-
-  claim result >= shares and @may_sell(result)
-  claim every fewer in shares..result { fewer % @board_lot != 0 }
-
-  odd = shares % @board_lot
-  if odd == 0 { shares } else { shares + min(@board_lot - odd, @whole.shares - shares) }
-}
-
-// What would still have to be deposited after a sale, to meet the call or to end it.
-fn Holding.rest(self, sold: Shares, needed: PositiveYen) -> Int {
-  claim result == @leaves(sold, needed)
-
-  to_meet = needed - @credit(sold)
-  min(to_meet, @loan_after(sold) else to_meet)
-}
-
-// It's none if the sale would leave a position, since repaying the loan then ends no call.
-fn Holding.loan_after(self, sold: Shares) -> Int? {
-  if sold >= try @closes_out_at { -@cash - value_of(sold, @whole.price) } else { none }
-}
-
-// Predicts what `Account.act` will credit, without valuing every holding for each try. It's what's
-// freed, or a yen less where the proceeds round down to less than the value that's given up.
-fn Holding.credit(self, sold: Shares) -> Int {
-  claim result == @earns(sold)
-
-  @freed(sold) + value_of(sold, @whole.price) - @given_up(sold)
-}
-
-fn Holding.freed(self, sold: Shares) -> Int {
-  claim result == @frees(sold)
-
-  portion(@base, @ratio) - portion(@base - @given_up(sold), @ratio)
-}
-
-fn Holding.given_up(self, sold: Shares) -> Int {
-  value_of(@whole.shares, @whole.price) - value_of(@whole.shares - sold, @whole.price)
-}
-
-fn value_of(shares: Shares, price: Price) -> Yen {
-  money.market_value(shares, price) else panic("the whole holding has been valued")
+  Sale { trade: least_sale(needed, holding), remainder: 0 }
 }
 
 fn with_deposit(take sale: Action, remainder: Yen) -> Way {
   if remainder == 0 { [sale] } else { [sale, :deposit(remainder)] }
-}
-
-spec fn Holding.may_sell(self, sold: Int) -> Bool {
-  sold == @whole.shares or (1 <= sold < @whole.shares and sold % @board_lot == 0)
-}
-
-// No smaller number of whole lots is enough.
-spec fn Holding.needs_at_least(self, sold: Int, needed: Int) -> Bool {
-  every fewer in 1..sold {
-    if fewer % @board_lot == 0 { @leaves(fewer, needed) > 0 }
-  }
-}
-
-spec fn Holding.leaves(self, sold: Int, needed: Int) -> Int {
-  if @closes_out_at is some(enough) and sold >= enough {
-    min(needed - @earns(sold), -@cash - yen_for(sold, @whole.price))
-  } else {
-    needed - @earns(sold)
-  }
-}
-
-spec fn Holding.earns(self, sold: Int) -> Int {
-  @frees(sold) + yen_for(sold, @whole.price) - @loses(sold)
-}
-
-spec fn Holding.frees(self, sold: Int) -> Int {
-  required(@base, @ratio) - required(@base - @loses(sold), @ratio)
-}
-
-spec fn Holding.loses(self, sold: Int) -> Int {
-  yen_for(@whole.shares, @whole.price) - yen_for(@whole.shares - sold, @whole.price)
-}
-
-proof fn earns_no_more_than_is_freed(holding: Holding, sold: Int, more: Int) {
-  require 0 <= sold <= more <= holding.whole.shares
-  require yen_for(holding.whole.shares, holding.whole.price) <= holding.base
-
-  claim holding.earns(sold) <= holding.frees(more)
 }

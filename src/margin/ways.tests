@@ -1,3 +1,4 @@
+import ./money { PositiveShares, Price, Ratio }
 import ./portfolio { Holdings }
 import ./samples { auto_at, lot, sample_policy, trade }
 
