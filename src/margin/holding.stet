@@ -119,7 +119,7 @@ fn Holding.loan_after(self, sold: Shares) -> Int? {
 
 // Predicts what `Account.act` will credit, without valuing every holding for each try. It's what's
 // freed, or a yen less where the proceeds round down to less than the value that's given up.
-fn Holding.credit(self, sold: Shares) -> Int {
+internal fn Holding.credit(self, sold: Shares) -> Int {
   claim result == @earns(sold)
 
   @freed(sold) + value_of(sold, @whole.price) - @given_up(sold)
@@ -135,7 +135,7 @@ fn Holding.given_up(self, sold: Shares) -> Int {
   value_of(@whole.shares, @whole.price) - value_of(@whole.shares - sold, @whole.price)
 }
 
-fn value_of(shares: Shares, price: Price) -> Yen {
+internal fn value_of(shares: Shares, price: Price) -> Yen {
   money.market_value(shares, price) else panic("the whole holding has been valued")
 }
 

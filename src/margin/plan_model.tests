@@ -1,0 +1,80 @@
+// A slow, plain model of a plan, which tries every sale in the model of an account.
+import ./actions { Action, Trade }
+import ./model { Debt, Model }
+import ./policy { Policy }
+import ./portfolio { Portfolio, Prices }
+import ./money { Price }
+import ./samples { january }
+
+// The steps for a client who has this portfolio, and one call for `needed`.
+pub fn slow_steps(
+  needed: Int,
+  portfolio: Portfolio,
+  prices: Prices,
+  policy: Policy,
+) -> List<Action> {
+  var model = Model {
+    policy,
+    today: january(4),
+    cash: portfolio.cash,
+    debts: [Debt { number: 1, owed: needed, due: january(5), forced_selling_from: january(6) }],
+    statuses: [:open],
+  }
+
+  for symbol, price in prices { model.prices[symbol] = price.units }
+  for symbol, shares in portfolio.positions { model.positions[symbol] = shares }
+  for symbol, shares in portfolio.pledged { model.pledged[symbol] = shares }
+  slow_steps_through(1, model)
+}
+
+// The steps that meet or end the call with this number.
+pub fn slow_steps_through(number: Int, take model: Model) -> List<Action> {
+  var steps = List<Action>()
+  while model.debts.any(debt => debt.number == number) {
+    step = next_step(number, model)
+    _ = model.act(step) catch _ { panic("the model refused its own step") }
+    steps.push(step)
+  }
+
+  steps
+}
+
+fn is_enough(action: Action, number: Int, take model: Model) -> Bool {
+  _ = model.act(action) catch _ { panic("the model refused its own step") }
+  not model.debts.any(debt => debt.number == number)
+}
+
+fn next_step(number: Int, model: Model) -> Action {
+  has_positions = model.positions.values().sum() > 0
+  holdings = if has_positions { model.positions } else { model.pledged }
+  var cheapest: Action? = none, fewest_yen = Int.max_value()
+  var largest: Action? = none, most_yen = -1
+  for symbol in holdings.keys().sorted() {
+    board_lot = model.policy.board_lot_by_symbol.get(symbol) else model.policy.board_lot
+    for shares in 1..=holdings[symbol] {
+      is_whole = shares == holdings[symbol]
+      if shares % board_lot != 0 and not is_whole { continue }
+
+      trade = Trade { symbol, shares, price: Price.units(model.prices[symbol]) }
+      sale: Action = if has_positions { :sell(trade) } else { :sell_pledged(trade) }
+      yen = shares * model.prices[symbol] / 10_000
+      if yen < fewest_yen and is_enough(sale, number, model) {
+        cheapest = sale
+        fewest_yen = yen
+      }
+
+      if is_whole and yen > most_yen {
+        largest = sale
+        most_yen = yen
+      }
+    }
+  }
+
+  cheapest else largest else least_deposit(number, model)
+}
+
+fn least_deposit(number: Int, model: Model) -> Action {
+  var yen = 1
+  while not is_enough(:deposit(yen), number, model) { yen += 1 }
+  :deposit(yen)
+}
