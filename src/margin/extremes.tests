@@ -3,6 +3,7 @@ import random
 import ./actions { Action }
 import ./book { Book }
 import ./money { Price, Ratio, max_yen }
+import ./plans { plans }
 import ./policy { Policy }
 import ./report { Statement, statement }
 import ./samples { january, lot, sample_policy, trade }
@@ -62,25 +63,22 @@ fn any_action(book: Book, edit rng: random.Rng) -> Action {
 
 // Returns how many ways met or ended their call. Any other has to be refused as too large.
 fn follow_each_way(book: Book, found: Statement) -> Int {
-  var met = 0
-  for open in found.open_calls {
-    for way in open.ways {
-      var done = copy book
-      {
-        for action in way { _ = done.act(found.client, action) }
-      } catch refusal {
-        expect refusal == :too_large
-        continue
-      }
+  found.open_calls.sum(open => open.ways.count(way => follow(book, way, open.call.number)))
+}
 
-      account = done.accounts[found.client]
-      status = account.ledger.calls[open.call.number - 1].status
-      expect status is :met(_) or (status is :repaid(_) and account.portfolio.is_repaid())
-      met += 1
+// Returns false if a step is refused as too large. Otherwise the call has to be met or ended.
+fn follow(take book: Book, steps: [Action], call: Int) -> Bool {
+  for action in steps {
+    _ = book.act("ann", action) catch refusal {
+      expect refusal == :too_large
+      return false
     }
   }
 
-  met
+  account = book.accounts["ann"]
+  status = account.ledger.calls[call - 1].status
+  expect status is :met(_) or (status is :repaid(_) and account.portfolio.is_repaid())
+  true
 }
 
 fn run_at_extremes(seed: Int) -> Int {
@@ -95,12 +93,13 @@ fn run_at_extremes(seed: Int) -> Int {
     }
 
     met += follow_each_way(book, statement(book, "ann") else continue)
+    for plan in plans(book, "ann") else continue { _ = follow(book, plan.steps, plan.through_call) }
   }
 
   met
 }
 
-test "no amount makes a book panic, and a listed way works unless it's too large" (seed: Int) {
+test "no amount makes a book panic, and a way or a plan works unless it's too large" (seed: Int) {
   _ = run_at_extremes(seed)
 }
 

@@ -6,6 +6,8 @@ import ./book { Book }
 import ./calls { Call }
 import ./model { Debt, Model, News }
 import ./money { PositiveShares, Price, Ratio }
+import ./plan_model { slow_plans }
+import ./plans { Plan, each_plan, plans }
 import ./policy { Policy, RestrictionRule, UrgentRule }
 import ./portfolio { Prices }
 import ./report { Statement, each_statement, statement }
@@ -391,6 +393,58 @@ test "the routs reach repayment, and each kind of way to it" {
     "sell",
     "sell and deposit",
     "sell pledged",
+    "sell pledged and deposit",
+  ])
+}
+
+fn plans_for(book: Book, client: Str) -> List<Plan> {
+  plans(book, client) else panic("the client has an account")
+}
+
+test "the plans agree with the model" {
+  run_history(each(Market.all), each(0..12), (book, found, model) => {
+    expected = slow_plans(found.client, model)
+    expect plans_for(book, found.client) == expected
+
+    var theirs = List<Plan>()
+    each_plan(book, plan => if plan.client == found.client { theirs.push(plan) })
+    expect theirs == expected
+  })
+}
+
+test "each plan meets or ends its calls, with nothing to spare" {
+  run_history(each(Market.all), each(0..30), (book, found, _) => {
+    for plan in plans_for(book, found.client) {
+      done = after_following(book, found.client, plan.steps).accounts[found.client]
+      expect not done.ledger.calls[..plan.through_call].any(call => call.status is :open)
+
+      short = after_following(book, found.client, just_short(plan.steps, book.policy))
+      expect short.accounts[found.client].ledger.calls[plan.through_call - 1].status == :open
+    }
+  })
+}
+
+test "the histories reach each kind of plan" {
+  var reached = Set<Text>()
+  for seed in 0..30 {
+    run_history(:rout, seed, (book, found, _) => {
+      theirs = plans_for(book, found.client)
+      if theirs.size == 2 { reached.add("two plans") }
+      for plan in theirs {
+        reached.add(plan.steps.last_items(2).map(verb_of).join(" and "))
+      }
+    })
+  }
+
+  expect reached == Set.of([
+    "two plans",
+    "deposit",
+    "sell",
+    "sell pledged",
+    "sell and sell",
+    "sell and sell pledged",
+    "sell and deposit",
+    "sell pledged and sell pledged",
     "sell pledged and deposit",
   ])
 }

@@ -1,10 +1,30 @@
 // A slow, plain model of a plan, which tries every sale in the model of an account.
 import ./actions { Action, Trade }
 import ./model { Debt, Model }
+import ./plans { Plan }
 import ./policy { Policy }
 import ./portfolio { Portfolio, Prices }
 import ./money { Price }
 import ./samples { january }
+
+pub fn slow_plans(client: Str, model: Model) -> List<Plan> {
+  var found = List<Plan>(), forced = 0
+  for debt in model.debts {
+    if debt.forced_selling_from <= model.today { forced = debt.number }
+  }
+
+  if forced > 0 { found.push(slow_plan(client, true, forced, model)) }
+  if model.debts.any(debt => debt.number > forced) {
+    found.push(slow_plan(client, false, model.debts[model.debts.size - 1].number, model))
+  }
+
+  found
+}
+
+fn slow_plan(client: Str, is_forced: Bool, number: Int, model: Model) -> Plan {
+  needed = model.debts.filter(debt => debt.number <= number).sum(debt => debt.owed)
+  Plan { client, is_forced, through_call: number, needed, steps: slow_steps_through(number, model) }
+}
 
 // The steps for a client who has this portfolio, and one call for `needed`.
 pub fn slow_steps(
@@ -28,7 +48,7 @@ pub fn slow_steps(
 }
 
 // The steps that meet or end the call with this number.
-pub fn slow_steps_through(number: Int, take model: Model) -> List<Action> {
+fn slow_steps_through(number: Int, take model: Model) -> List<Action> {
   var steps = List<Action>()
   while model.debts.any(debt => debt.number == number) {
     step = next_step(number, model)
@@ -74,7 +94,10 @@ fn next_step(number: Int, model: Model) -> Action {
 }
 
 fn least_deposit(number: Int, model: Model) -> Action {
-  var yen = 1
-  while not is_enough(:deposit(yen), number, model) { yen += 1 }
+  var yen = model.debts.sum(debt => debt.owed)
+  for less in [1_000_000, 10_000, 100, 1] {
+    while yen > less and is_enough(:deposit(yen - less), number, model) { yen -= less }
+  }
+
   :deposit(yen)
 }
