@@ -13,6 +13,7 @@ data Options {
   policy: cli.File,    // ratios, discounts and deadlines, as JSON
   journal: cli.File?,  // JSON lines (default: standard input)
   on: Date?,           // the day to report on (default: the journal's last)
+  sales: Bool,         // print what to sell, in place of the accounts
 }
 
 Options is cli.Cli { policy as "POLICY", journal as "JOURNAL", on as "--on DATE" }
@@ -46,7 +47,9 @@ fn main() -> u8 {
     }
   }
 
-  io.with_stdout(print => replay.print_report(print)) catch e {
+  io.with_stdout(
+    print => replay.print_report(if options.sales { :sales } else { :accounts }, print)
+  ) catch e {
     return io.report(3, "margin-calls: the output is incomplete: {e}")
   }
 

@@ -5,9 +5,10 @@ import ./journal { Entry }
 import ./margin/account { Outcome }
 import ./margin/actions { Action }
 import ./margin/book { Book, Problem }
+import ./margin/plans { each_plan }
 import ./margin/policy { Policy }
 import ./margin/report { each_statement }
-import ./wording { action_text, change_lines, credit_text, repaid_text, statement_text }
+import ./wording { action_text, change_lines, credit_text, plan_text, repaid_text, statement_text }
 
 const first_date = Date { year: 0, month: 1, day: 1 }
 
@@ -55,12 +56,22 @@ fn Replay.note(edit self, client: Str, message: Str) {
   @log += "{@book.today} {replace_control_chars(client)}: {message}\n"
 }
 
-// Prints what happened to the calls, and then every client's statement.
-pub fn Replay.print_report<E>(edit self, print: fn([u8]) fails E) {
+pub type Report = accounts | sales
+
+// Prints what happened to the calls, and then every client's statement or plans.
+pub fn Replay.print_report<E>(edit self, report: Report, print: fn([u8]) fails E) {
   date = @report_date else @latest_entry else return print("The journal is empty.\n")
   @book.advance_to(date) catch _ { panic("no entry after the report's date is applied") }
   print(@log)
   if not @log.is_empty() { print("\n") }
-  print("Accounts on {date}\n")
-  each_statement(@book, statement => print(statement_text(statement)))
+  match report {
+    :accounts => {
+      print("Accounts on {date}\n")
+      each_statement(@book, statement => print(statement_text(statement)))
+    }
+    :sales => {
+      print("Sales on {date}\n")
+      each_plan(@book, plan => print(plan_text(plan)))
+    }
+  }
 }

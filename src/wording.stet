@@ -3,6 +3,7 @@ import printf { replace_control_chars }
 import ./margin/account { Change }
 import ./margin/actions { Action, Trade }
 import ./margin/calls { Call, Credit }
+import ./margin/plans { Plan }
 import ./margin/report { OpenCall, Statement }
 import ./margin/restrictions { Standing }
 
@@ -79,5 +80,13 @@ fn open_call_text(open: OpenCall) -> Text {
   text += "    forced selling {selling} {call.deadline.forced_selling_from}\n"
   text += "    to meet it{older}, do one of these:\n"
   for way in open.ways { text += "      {way.map(action_text).join(" and ")}\n" }
+  text
+}
+
+pub fn plan_text(plan: Plan) -> Text {
+  kind = if plan.is_forced { "FORCED" } else { "voluntary" }
+  var text = "{replace_control_chars(plan.client)}: {kind} sales for {yen(plan.needed)}"
+  text += ", through call {plan.through_call}\n"
+  for step in plan.steps { text += "  {action_text(step)}\n" }
   text
 }

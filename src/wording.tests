@@ -19,3 +19,8 @@ test "a canceled call shows what was left of it" {
 test "a statement says RESTRICTED exactly when the client is" (standing: Standing) {
   expect standing_text(standing).starts_with("RESTRICTED") == standing.is_restricted()
 }
+
+test "a client's name can't forge a line of a plan" {
+  plan = Plan { client: "a\nb", is_forced: true, through_call: 1, needed: 1, steps: [] }
+  expect plan_text(plan).count("\n") == 1
+}
