@@ -66,8 +66,9 @@ internal fn least_sale(needed: PositiveYen, holding: Holding) -> Trade {
   var too_few = 0, enough = whole.shares
   while enough - too_few > 1 {
     invariant 0 <= too_few < enough <= whole.shares and holding.frees(too_few) < needed
-    invariant holding.loan_after(too_few) is none
-      or holding.cash + yen_for(too_few, whole.price) < 0
+    invariant if holding.closes_out_at is some(least) and too_few >= least {
+      holding.cash + yen_for(too_few, whole.price) < 0
+    }
 
     middle = too_few + (enough - too_few) / 2
     if holding.freed(middle) >= needed or (holding.loan_after(middle) is some(loan) and loan <= 0) {
@@ -79,6 +80,7 @@ internal fn least_sale(needed: PositiveYen, holding: Holding) -> Trade {
 
   prove every fewer in 1..enough { holding.leaves(fewer, needed) > 0 } by {
     earns_no_more_than_is_freed(holding, fewer, too_few)
+    prove yen_for(fewer, whole.price) <= yen_for(too_few, whole.price)
   }
 
   // This takes under 10,000 steps, since a multiple of 10,000 shares loses nothing to rounding.
@@ -87,7 +89,8 @@ internal fn least_sale(needed: PositiveYen, holding: Holding) -> Trade {
     // No smaller sale would do, and selling everything would.
     invariant holding.may_sell(shares) and holding.needs_at_least(shares, needed)
 
-    shares = holding.round_up(shares + 1)
+    proof if shares % holding.board_lot == 0 { next_multiple(shares, holding.board_lot) }
+    shares += min(holding.board_lot, whole.shares - shares)
   }
 
   Trade { ..whole, shares }
@@ -175,4 +178,13 @@ proof fn earns_no_more_than_is_freed(holding: Holding, sold: Int, more: Int) {
   require yen_for(holding.whole.shares, holding.whole.price) <= holding.base
 
   claim holding.earns(sold) <= holding.frees(more)
+}
+
+proof fn next_multiple(shares: Int, lot: Int) {
+  require lot >= 1, shares >= 0, shares % lot == 0
+
+  claim (shares + lot) % lot == 0
+  claim every between in shares + 1..shares + lot { between % lot != 0 }
+
+  prove every between in shares + 1..shares + lot { between / lot == shares / lot }
 }

@@ -4,14 +4,17 @@ part proofs/proved
 
 import time { Date }
 import ./account { Account, Change, tells }
-import ./actions { Action, Refusal }
+import ./actions { Action, Refusal, Trade }
 import ./book { Book, updated }
 import ./calls { Call, shares_out }
+import ./money { PositiveShares }
+import ./plans { plans }
 import ./portfolio {
   Prices, cash_paid_in, covered_at_higher_prices, is_market_at, lower_prices_leave_more_missing,
   relief_is_exact, same_prices_same_value,
 }
 import ./report { statement }
+import ./selling { after_steps, fall_short, needed_now }
 import ./ways { is_at_close }
 
 // What a client is credited with isn't called for again. After any actions, and a close on that or
@@ -187,6 +190,58 @@ pub fn reported_way_meets_the_call(
   }
 
   proof_only(way.size <= 2 and is_settled_on(book.today, calls_of(book, client), at))
+}
+
+// A client whose plan is recorded has met or ended its newest call today, and every older one. That
+// call is still open before the last step. No step is refused, unless it would take an amount past
+// 10^18 yen.
+pub fn recorded_plan_meets_its_calls(take book: Book, client: Str, which: Int) -> ProofOnly<Bool> {
+  claim result
+
+  found = plans(book, client) else return proof_only(not book.accounts.has(client))
+  plan = found.get(which) else return proof_only(true)
+  last = plan.steps.last() else return proof_only(false)
+  at = plan.through_call - 1
+  record_short(edit book, client, plan.steps[..plan.steps.size - 1], at) catch refusal {
+    return proof_only(refusal is :too_large)
+  }
+
+  spec was_open = calls_of(book, client)[at].status is :open
+  pay_toward(edit book, client, last, at) catch refusal { return proof_only(refusal is :too_large) }
+  proof_only(was_open and is_settled_on(book.today, calls_of(book, client), at))
+}
+
+// With fewer lots in a plan's last sale, or a smaller deposit at its end, its call stays open.
+pub fn plan_has_nothing_to_spare(
+  take book: Book,
+  client: Str,
+  which: Int,
+  amount: PositiveShares,
+) -> ProofOnly<Bool> {
+  claim result
+
+  found = plans(book, client) else return proof_only(not book.accounts.has(client))
+  plan = found.get(which) else return proof_only(true)
+  last = plan.steps.last() else return proof_only(false)
+  less: Action = match last {
+    :sell(trade) if is_fewer_lots(amount, trade, book) => :sell(Trade { ..trade, shares: amount })
+    :sell_pledged(trade) if is_fewer_lots(amount, trade, book) =>
+      :sell_pledged(Trade { ..trade, shares: amount })
+    :deposit(yen) if amount < yen => :deposit(amount)
+    else => return proof_only(true)
+  }
+
+  at = plan.through_call - 1
+  record_short(edit book, client, plan.steps[..plan.steps.size - 1], at) catch refusal {
+    return proof_only(refusal is :too_large)
+  }
+
+  pay_toward(edit book, client, less, at) catch refusal { return proof_only(refusal is :too_large) }
+  proof_only(calls_of(book, client)[at].status is :open)
+}
+
+fn is_fewer_lots(shares: Int, trade: Trade, book: Book) -> Bool {
+  shares < trade.shares and shares % book.policy.board_lot_of(trade.symbol) == 0
 }
 
 spec fn is_settled_on(day: Date, calls: [Call], at: Int) -> Bool {

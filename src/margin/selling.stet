@@ -1,9 +1,90 @@
 // What to sell, across a client's holdings, to earn a given credit or else repay the loan.
 import ./actions { Action, Trade }
 import ./holding { Holding, least_sale, value_of }
-import ./money { PositiveYen, Ratio, Yen, portion }
+import ./money { PositiveYen, Ratio, Yen, portion, yen_for }
 import ./policy { Policy }
-import ./portfolio { Holdings, Portfolio, Prices, Valuation }
+import ./portfolio { Holdings, Portfolio, Prices, Valuation, positions_value }
+import ./ways { is_at_close, is_just_enough, rest_after, sells_out }
+
+// Each step is taken in its turn. Each but the last sells a whole holding and isn't enough, and the
+// last is just enough. Nothing is said of the steps after one that would be refused as too large.
+pub spec fn are_just_enough(
+  steps: [Action],
+  needed: Int,
+  portfolio: Portfolio,
+  prices: Prices,
+  policy: Policy,
+) -> Bool {
+  steps.last() is some(last) and {
+    earlier = steps[..steps.size - 1]
+    fall_short(earlier, needed, portfolio, prices, policy)
+      and if after_steps(earlier, portfolio) is some(now) {
+        is_in_turn(last, now)
+          and is_just_enough(
+            [last],
+            needed_now(needed, portfolio, now, prices, policy),
+            now,
+            prices,
+            policy,
+          )
+      }
+  }
+}
+
+pub spec fn fall_short(
+  steps: [Action],
+  needed: Int,
+  portfolio: Portfolio,
+  prices: Prices,
+  policy: Policy,
+) -> Bool {
+  every at, step in steps {
+    if after_steps(steps[..at], portfolio) is some(now) {
+      falls_short(step, needed_now(needed, portfolio, now, prices, policy), now, prices, policy)
+    }
+  }
+}
+
+pub spec fn falls_short(
+  step: Action,
+  needed: Int,
+  portfolio: Portfolio,
+  prices: Prices,
+  policy: Policy,
+) -> Bool {
+  is_in_turn(step, portfolio)
+    and sells_out(portfolio, step)
+    and is_at_close(step, prices)
+    and portfolio.relief(step, prices, policy) >= 0
+    and rest_after(step, needed, portfolio, prices, policy) > 0
+}
+
+pub spec fn is_in_turn(step: Action, portfolio: Portfolio) -> Bool {
+  match step {
+    :sell(_) => true
+    :sell_pledged(_) => portfolio.positions.is_empty()
+    :deposit(_) => portfolio.positions.is_empty() and portfolio.pledged.is_empty()
+    else => false
+  }
+}
+
+// It's none if a step can't be settled.
+pub spec fn after_steps(steps: [Action], portfolio: Portfolio) -> Portfolio? {
+  last = steps.last() else return portfolio
+  before = try after_steps(steps[..steps.size - 1], portfolio)
+  if before.after(last) returns next { next } else { none }
+}
+
+// What's left of `needed` once sales have turned the portfolio `first` into `now`.
+pub spec fn needed_now(
+  needed: Int,
+  first: Portfolio,
+  now: Portfolio,
+  prices: Prices,
+  policy: Policy,
+) -> Int {
+  needed - (first.missing(prices, policy) - now.missing(prices, policy))
+}
 
 // Sells the largest holding whose turn it is, until one alone is enough. If none ever is, the last
 // step is a deposit. `valuation` is the portfolio's at these prices.
@@ -14,6 +95,11 @@ internal fn steps_to_meet(
   prices: Prices,
   policy: Policy,
 ) -> List<Action> {
+  proved require valuation.positions == positions_value(portfolio.positions, prices)
+  proved require not portfolio.is_repaid()
+
+  claim are_just_enough(result, needed, portfolio, prices, policy)
+
   turns = turns_of(portfolio.positions, prices, _ => policy.restore_ratio)
     + turns_of(portfolio.pledged, prices, symbol => policy.collateral_discounts[symbol])
   var steps = List<Action>()
@@ -26,6 +112,11 @@ internal fn steps_to_meet(
   }
 
   while not left.in_turn().is_empty() {
+    invariant left.is_sound(prices) and fall_short(steps, needed, portfolio, prices, policy)
+    invariant if after_steps(steps, portfolio) is some(now) {
+      left.matches(now) and left.needed == needed_now(needed, portfolio, now, prices, policy)
+    }
+
     turn = turns[steps.size]
     if left.is_met_by(turn.largest, prices, policy)
         or left.is_met_by(turn.most_credited, prices, policy) {
@@ -72,6 +163,16 @@ data Remainder {
   pledged: Holdings,
 }
 
+spec fn Remainder.is_sound(self, prices: Prices) -> Bool {
+  @positions_value == positions_value(@positions, prices) and (@positions.size > 0 or @cash < 0)
+}
+
+spec fn Remainder.matches(self, portfolio: Portfolio) -> Bool {
+  @cash == portfolio.cash
+    and identical(@positions, portfolio.positions)
+    and identical(@pledged, portfolio.pledged)
+}
+
 // Pledged shares are sold only once no position is left.
 fn Remainder.in_turn(self) -> read Holdings {
   if @positions.is_empty() { @pledged } else { @positions }
@@ -97,8 +198,24 @@ fn Remainder.is_met_by(self, symbol: Str, prices: Prices, policy: Policy) -> Boo
 
 // Of the least sales of the holdings that are enough alone, the one that raises the fewest yen.
 fn Remainder.cheapest_sale(self, prices: Prices, policy: Policy) -> Action? {
+  proved require @is_sound(prices)
+
+  claim if result is some(sale) {
+    every now: Portfolio {
+      if @matches(now) {
+        is_in_turn(sale, now) and is_just_enough([sale], @needed, now, prices, policy)
+      }
+    }
+  }
+
   var sales = List<Trade>()
   for symbol, _ in @in_turn() {
+    invariant every trade in sales {
+      every now: Portfolio {
+        if @matches(now) { is_just_enough([@sale(trade)], @needed, now, prices, policy) }
+      }
+    }
+
     if @is_met_by(symbol, prices, policy) {
       sales.push(least_sale(@needed, @holding(symbol, prices, policy)))
     }
@@ -109,6 +226,20 @@ fn Remainder.cheapest_sale(self, prices: Prices, policy: Policy) -> Action? {
 
 // Sells all of a holding that isn't enough.
 fn Remainder.sell_out(edit self, symbol: Str, prices: Prices, policy: Policy) -> Action {
+  spec was = old self
+
+  proved require @is_sound(prices) and not @is_met_by(symbol, prices, policy)
+
+  claim @is_sound(prices)
+  claim every now: Portfolio {
+    if was.matches(now) {
+      falls_short(result, was.needed, now, prices, policy)
+        and if now.after(result) returns next {
+          @matches(next) and @needed == needed_now(was.needed, now, next, prices, policy)
+        }
+    }
+  }
+
   holding = @holding(symbol, prices, policy)
   sale = @sale(holding.whole)
   proceeds = value_of(holding.whole.shares, holding.whole.price)

@@ -63,11 +63,11 @@ pub spec fn is_at_close(action: Action, prices: Prices) -> Bool {
 
 spec fn is_in_lots(action: Action, policy: Policy) -> Bool {
   if action is :sell(trade) | :sell_pledged(trade) {
-    trade.shares % policy.board_lot_of(trade.symbol) == 0
+    trade.shares % (policy.board_lot_by_symbol.get(trade.symbol) else policy.board_lot) == 0
   }
 }
 
-spec fn sells_out(portfolio: Portfolio, action: Action) -> Bool {
+pub spec fn sells_out(portfolio: Portfolio, action: Action) -> Bool {
   match action {
     :sell(trade) => trade.shares == held(portfolio.positions, trade.symbol)
     :sell_pledged(trade) => trade.shares == held(portfolio.pledged, trade.symbol)

@@ -14,6 +14,11 @@ fn pay_toward(edit book: Book, client: Str, action: Action, at: Int) {
 
   claim if fails { fails Refusal.too_large }
   claim book.today == (old book).today
+  claim identical(book.prices, (old book).prices) and identical(book.policy, (old book).policy)
+  claim if succeeds {
+    portfolio.after(action) returns next and identical(account_of(book, client).portfolio, next)
+  }
+
   claim if succeeds {
     now = account_of(book, client)
     now.portfolio.cash == portfolio.cash + cash_paid_in(action)
@@ -31,6 +36,45 @@ fn pay_toward(edit book: Book, client: Str, action: Action, at: Int) {
   proof if not account_of(book, client).portfolio.is_repaid() {
     needed_falls(before, calls_of(book, client), relief, at, book.today)
   }
+}
+
+// Takes the steps before a plan's last, which leave the call at this position open.
+fn record_short(edit book: Book, client: Str, steps: [Action], at: Int) {
+  spec was = old book
+
+  proved require 0 <= at < calls_of(book, client).size
+    and calls_of(book, client)[at].status is :open
+  proved require fall_short(
+    steps,
+    needed_for(calls_of(book, client), at),
+    account_of(book, client).portfolio,
+    book.prices,
+    book.policy,
+  )
+
+  claim if fails { fails Refusal.too_large }
+  claim if succeeds { is_partway(was, book, client, steps, at) }
+
+  for done, step in steps {
+    invariant is_partway(was, book, client, steps[..done], at)
+
+    proof relief_is_exact(account_of(book, client).portfolio, step, book.prices, book.policy)
+    pay_toward(edit book, client, step, at)
+  }
+}
+
+spec fn is_partway(was: Book, now: Book, client: Str, steps: [Action], at: Int) -> Bool {
+  first = account_of(was, client).portfolio
+  portfolio = account_of(now, client).portfolio
+  now.today == was.today
+    and identical(now.prices, was.prices)
+    and identical(now.policy, was.policy)
+    and identical(after_steps(steps, first), portfolio)
+    and 0 <= at < calls_of(was, client).size
+    and at < calls_of(now, client).size
+    and calls_of(now, client)[at].status is :open
+    and needed_for(calls_of(now, client), at)
+      == needed_now(needed_for(calls_of(was, client), at), first, portfolio, was.prices, was.policy)
 }
 
 spec fn needed_for(calls: [Call], at: Int) -> Int {
