@@ -1,0 +1,52 @@
+#!/bin/sh
+# Runs the built program, $PROGRAM, for the plans of an account with 6,000 holdings and 100 calls.
+set -eu
+
+awk 'BEGIN {
+  printf "{\"maintenance_ratio\": 0.25, \"restore_ratio\": 0.3, \"initial_ratio\": 0.4,"
+  printf "\"days_to_meet\": 1, \"days_to_forced_selling\": 1, \"board_lot\": 100,"
+  printf "\"restriction\": {\"late_calls\": 2, \"within_days\": 365, \"lasts_days\": 90},"
+  printf "\"collateral_discounts\": {\"S0000\": 0.5"
+  for (at = 1; at < 3000; at++) printf ",\"S%04d\": 0.5", at
+  print "}}"
+}' > policy.json
+
+# Ann pledges 1,000 shares of each of 3,000 securities, and borrows 1,000,000 yen to buy as many
+# again. Every price then falls from 1,000 to 700, and on by 1 at each close.
+awk 'function act(action) {
+  printf "{\"date\":\"2027-01-04\",\"client\":\"ann\",\"action\":{%s}}\n", action
+}
+function close_at(date, price) {
+  printf "{\"date\":\"%s\",\"close\":{\"S0000\":%d", date, price
+  for (at = 1; at < 3000; at++) printf ",\"S%04d\":%d", at, price
+  print "}}"
+}
+BEGIN {
+  close_at("2027-01-04", 1000)
+  for (at = 2999; at >= 0; at--) {
+    act(sprintf("\"pledge\":{\"symbol\":\"S%04d\",\"shares\":1000}", at))
+    act(sprintf("\"buy\":{\"symbol\":\"S%04d\",\"shares\":1000,\"price\":1000}", at))
+  }
+  close_at("2027-01-04", 700)
+  for (price = 699; price > 600; price--) close_at("2027-01-06", price)
+}' > journal.jsonl
+
+"$PROGRAM" policy.json journal.jsonl --sales > out
+
+# At 601, a position earns 180,300 yen and a pledged holding 300,500. The first call is for 160,000
+# yen a security, and the others add 118,800.
+awk 'function sell(verb, count) {
+  for (at = 0; at < count; at++) printf "  %s 1,000 x S%04d at 601\n", verb, at
+}
+BEGIN {
+  print "Sales on 2027-01-06"
+  print "ann: FORCED sales for 480,000,000 yen, through call 1"
+  sell("sell", 2662)
+  print "  sell 300 x S2662 at 601"
+  print "ann: voluntary sales for 836,400,000 yen, through call 100"
+  sell("sell", 3000)
+  sell("sell pledged", 983)
+  print "  sell pledged 400 x S0983 at 601"
+}' > expected
+
+sed -n '/^Sales on /,$p' out | cmp - expected
