@@ -3,23 +3,35 @@
 A Stet library that tracks a brokerage's margin calls, and a small command that drives it. Given a
 policy, daily prices and client actions, it opens calls, credits deposits and sales against them,
 and counts late responses toward restrictions. It reports each open call, the ways to meet it, and
-when forced selling may begin.
+when forced selling may begin. It also plans what to sell, across holdings and in board lots.
 
 ## The command
 
     stet build
     tmp/main sample/policy.json sample/journal.jsonl
     tmp/main sample/policy.json --on 2027-01-12 < sample/journal.jsonl
+    tmp/main sample/policy.json sample/journal.jsonl --on 2027-01-12 --sales
 
 The first run prints [sample/report.txt](sample/report.txt). The second reports on a later day,
-when a call is overdue. The exit code is 1 if an action was refused (the rest still run), 2 for
-input that can't be used (there's no report), and 3 if output was lost.
+when a call is overdue. The third prints the same events, and then plans in place of the accounts:
+
+    Sales on 2027-01-12
+    ann: FORCED sales for 20,000 yen, through call 2
+      sell 75 x AUTO at 900
+
+The exit code is 1 if an action was refused (the rest still run), 2 for input that can't be used
+(there's no report), and 3 if output was lost.
 
 A client's *positions* are the shares bought on margin. Their *collateral* is their cash, which is
 negative for a loan, plus the market value of their positions, plus their pledged securities after
 discounts. The *shortfall* is the collateral that's missing at the restore ratio. A deposit, pledge
 or sale is credited with what it takes off the shortfall. If a deposit or a sale leaves no positions
 and no loan, the calls that are still open end by *repayment*.
+
+A *plan* is a list of sales at the last closing prices that meets or ends one call and every older
+one. It ends with a deposit if selling everything isn't enough. A *forced* plan goes through the
+newest call that allows forced selling. If an open call is outside that, a *voluntary* plan goes
+through the newest open call, as an alternative. [NOTES.md](NOTES.md) says how holdings are chosen.
 
 | In the [policy](sample/policy.json) | Meaning |
 |-|-|
@@ -78,9 +90,13 @@ An `Outcome` has the action's `credits`, and in `repaid` the calls that it ended
 are shown as they were just before they ended, so `owed()` is what went unmet. In the account's
 ledger, a call's status is `:open`, or `:met`, `:canceled` or `:repaid` with the date.
 
+In [plans.stet](src/margin/plans.stet), `plans(book, client)` returns a client's plans, or none if
+they have no account, and `each_plan(book, visit)` passes on everyone's. Neither sells anything. To
+record a plan, pass each of its `steps` to `book.act`.
+
 ## What's proved
 
-These hold for `Book` and its statements, under any policy and at any prices. The rules that span
+These hold for `Book`, its statements and its plans, under any policy and at any prices. The rules that span
 several calls of the library are in [proved.stet](src/margin/proved.stet).
 
 **Nothing is demanded twice**
@@ -144,6 +160,19 @@ several calls of the library are in [proved.stet](src/margin/proved.stet).
   the sale of a whole holding and the smallest deposit that's then enough, which is less than the
   plain deposit.
 
+**Plans**
+- A client has a forced plan just when one of their open calls allows forced selling, and it goes
+  through the newest such call. So there's none until a due date has passed. They have a voluntary
+  plan just when an open call is outside that, and it goes through the newest open call. A plan's
+  amount is what its calls are still owed.
+- A client whose plan is recorded, with nothing in between, has met or ended its calls. The
+  exception is a step that's refused because an amount would be too large, and the next two rules
+  say nothing of the steps after such a one.
+- A plan's newest call is still open before its last step. If that step is a sale, no fewer lots
+  would do, and if it's a deposit, no smaller one would.
+- Each sale is at the last closing price, and is a whole holding or, as the last step, whole lots.
+  Pledged shares are sold only once no position is left, and a deposit comes only once nothing is.
+
 ## Where the proofs stop
 
 They cover the calls that return, and don't show that a call never panics or always ends. Overflow
@@ -159,8 +188,12 @@ above 10^18 yen, or a number of shares that doesn't fit in 64 bits.
   reported way is followed too.
 - That a statement lists a pledge or a sale for every holding that could serve, and the last step of
   `each_statement`, which passes a statement to the caller. Both are checked in those histories.
+- Which holding a plan sells next, and that it finishes as soon as one holding is enough. Plans are
+  compared with a model that tries every sale, in those histories and on small random portfolios
+  that are full of ties. The histories also check that `each_plan` passes on just those plans.
 - That nothing panics, on random amounts, prices and ratios up to the limits of their types.
 - The whole command: reading the policy and the journal, passing them to the library, and the words
-  and numbers that it prints. It's tested by examples, and on a year of closes for 10,000 clients.
+  and numbers that it prints. It's tested by examples, on a year of closes for 10,000 clients, and
+  on the plans of an account with 6,000 holdings.
 
 [NOTES.md](NOTES.md) has the rules that must always hold, and the smaller ones.
