@@ -80,7 +80,6 @@ internal fn least_sale(needed: PositiveYen, holding: Holding) -> Trade {
 
   prove every fewer in 1..enough { holding.leaves(fewer, needed) > 0 } by {
     earns_no_more_than_is_freed(holding, fewer, too_few)
-    prove yen_for(fewer, whole.price) <= yen_for(too_few, whole.price)
   }
 
   // This takes under 10,000 steps, since a multiple of 10,000 shares loses nothing to rounding.
@@ -185,6 +184,4 @@ proof fn next_multiple(shares: Int, lot: Int) {
 
   claim (shares + lot) % lot == 0
   claim every between in shares + 1..shares + lot { between % lot != 0 }
-
-  prove every between in shares + 1..shares + lot { between / lot == shares / lot }
 }

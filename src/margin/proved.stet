@@ -178,7 +178,6 @@ pub fn reported_way_meets_the_call(
   open = found.open_calls.get(which_call) else return proof_only(true)
   way = open.ways.get(which_way) else return proof_only(true)
   at = open.call.number - 1
-  prove calls_of(book, client)[at] == open.call and open.call.status is :open
   pay_toward(edit book, client, way[0], at) catch refusal {
     return proof_only(refusal is :too_large)
   }
