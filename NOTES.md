@@ -1,9 +1,10 @@
 # Notes
 
 ## Open questions
-- When selling everything isn't enough, should a plan leave out a sale that doesn't make its deposit
-  any smaller, such as one of worthless shares? Today it sells those too. So "no fewer lots in its
-  last sale would do" is read as a rule for the plans that end with a sale.
+- Should a plan sell pledged shares while a halted position remains? A plan can't include a sale
+  that would be refused (rule 7), so today it passes over the halted holding, and goes on to the
+  pledged shares and then to a deposit. A forced plan can thus sell collateral that the client would
+  have kept, had it waited for trading to resume.
 
 ## Rules that must always hold
 1. The same shortfall is never demanded twice.
@@ -18,8 +19,12 @@
 8. Buying below the last close never lets a client borrow against a gain that no close has shown.
 9. No call stays open for a client with no positions and no loan, and no action of a client's ends
    an unmet call in any other way.
-10. A plan never sells too much. Nothing follows the step that's enough, and no fewer lots in its
-    last sale would do.
+10. A plan never sells too much. Nothing follows the step that's enough, and if that's a sale, no
+    fewer lots would do. But a sale isn't dropped merely because it leaves the final deposit no
+    smaller.
+11. No purchase or sale of a security is accepted while it's halted.
+12. Halting or resuming changes no client's cash, shares, calls or restriction.
+13. A journal with no halt gives the same report as it did before there were halts.
 
 ## Other rules
 - A ratio is measured against the market value of the shares bought on margin, with unrealized gains
@@ -63,16 +68,25 @@
 - The library never sells anything. The back office records a forced sale as an ordinary sale.
 - A security can't be bought or pledged until it has had a closing price, and keeps its last price
   when a close leaves it out.
+- A security is halted, for every client, from a halt until its next resume. Any symbol may be
+  halted, even one with no price. Halting it again, or resuming one that isn't halted, changes
+  nothing.
+- A halt is given as the reason for a refusal before any other.
+- A halted security can be pledged and released. It counts at its last closing price, and a close
+  may give it a new one without lifting the halt. A halt moves no deadline, and excuses no lateness.
+- No way or plan sells a security that's halted on the report's date, though a way may pledge it. A
+  halted position is still a position, so no way or plan ends a call by repayment while it remains.
 - A close may come on any date, and more than once. A corrected price is treated as a price move.
 - Entries of one date apply in the order given.
 - A way is enough if it meets the call or ends it. A whole holding with a deposit names the smallest
   deposit that's then enough, and is listed just when that's less than the plain deposit.
 - Ways and plans assume the last closing prices. Suggested pledges count single shares, and the
   journal takes any number of shares, whatever the board lot.
-- A plan sells positions first, and pledged shares only once no position is left, even a worthless
-  one. If any holding whose turn it is would be enough alone, the plan ends with the least sale that
-  raises the fewest yen. Otherwise it sells all of the one with the greatest market value, and goes
-  on. If selling everything isn't enough, it ends with the smallest deposit that's then enough.
+- A plan sells positions first, and pledged shares only once no position that can be sold is left,
+  even a worthless one. If any holding whose turn it is would be enough alone, the plan ends with
+  the least sale that raises the fewest yen. Otherwise it sells all of the one with the greatest
+  market value, and goes on. If selling all that isn't halted isn't enough, it ends with the
+  smallest deposit that's then enough.
 - A plan compares market values and proceeds in whole yen, and pledged shares before their discount.
   A tie goes to the symbol that the ways list first.
 - A forced plan goes through the newest call that allows forced selling. It takes in the older
