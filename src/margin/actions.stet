@@ -24,7 +24,16 @@ pub fn Action.meets_calls(self) -> Bool {
   }
 }
 
+// The action is a purchase or a sale of one of these securities.
+pub spec fn trades_any(action: Action, symbols: Set<Text>) -> Bool {
+  match action {
+    :buy(trade) | :sell(trade) | :sell_pledged(trade) => symbols.has(trade.symbol)
+    :deposit(_) | :withdraw(_) | :pledge(_) | :release(_) => false
+  }
+}
+
 pub table Refusal     | message: Str {
+  halted              | "trading in the security is halted"
   restricted          | "trading is restricted"
   call_is_open        | "a call is open"
   below_initial_ratio | "it would leave the account below the initial ratio"

@@ -4,7 +4,7 @@ import time { Date }
 import ./account {
   Account, Change, Outcome, adds_up, follows_action, follows_close, forgets_closed, tells,
 }
-import ./actions { Action, Refusal }
+import ./actions { Action, Refusal, trades_any }
 import ./calls { cancels_nothing, dates_each_end, is_oldest_first }
 import ./policy { Policy }
 import ./portfolio { Prices, Valuation }
@@ -13,6 +13,7 @@ pub type Book {
   pub readonly policy: Policy,
   pub readonly today: Date,
   pub readonly prices: Prices = Map(),
+  pub readonly halted: Set<Text> = Set(),  // The securities that nobody may buy or sell.
   pub readonly accounts: Map<Text, Account> = Map(),
 }
   claim every method { @today >= old @today and identical(@policy, old @policy) }
@@ -63,11 +64,34 @@ pub fn Book.advance_to(edit self, date: Date) {
   @today = date
 }
 
+// Refuses every purchase and sale of a security, until it's resumed. It needn't have a price.
+pub fn Book.halt(edit self, symbol: Str) {
+  claim every one: Text {
+    @halted.has(one) == (one == symbol or (old @halted).has(one))
+  }
+
+  claim identical(self, Book { ..old self, halted: @halted })
+
+  @halted.add(symbol)
+}
+
+// Lifts the halt on a security, if there is one.
+pub fn Book.resume(edit self, symbol: Str) {
+  claim every one: Text {
+    @halted.has(one) == (one != symbol and (old @halted).has(one))
+  }
+
+  claim identical(self, Book { ..old self, halted: @halted })
+
+  @halted.swap_remove(symbol)
+}
+
 // Takes today's closing prices, and reviews every account. A security that's left out keeps its
 // last price.
 pub fn Book.close(edit self, closing: Prices) -> List<Notice> {
   claim if fails { identical(self, old self) }
   claim @today == old @today, @accounts.keys() == (old @accounts).keys()
+  claim identical(@halted, old @halted)
   claim if succeeds {
     every symbol: Text {
       @prices.get(symbol) == (closing.get(symbol) else (old @prices).get(symbol))
@@ -179,6 +203,7 @@ fn value_accounts(accounts: Map<Text, Account>, prices: Prices, policy: Policy) 
 // nothing.
 pub fn Book.act(edit self, client: Str, action: Action) -> Outcome {
   spec was_or_new = (old @accounts).get(client) else Account()
+  spec is_halted = trades_any(action, old @halted)
 
   claim if fails { identical(self, old self) }
   claim every other: Text {
@@ -207,8 +232,9 @@ pub fn Book.act(edit self, client: Str, action: Action) -> Outcome {
   }
 
   claim identical(self, Book { ..old self, accounts: @accounts })
-  claim succeeds == was_or_new.allows(action, @today, @prices, @policy)
-  claim if fails and was_or_new.portfolio.can_offer(action, @prices, @policy) {
+  claim if is_halted { fails Refusal.halted }
+  claim succeeds == (not is_halted and was_or_new.allows(action, @today, @prices, @policy))
+  claim if fails and not is_halted and was_or_new.portfolio.can_offer(action, @prices, @policy) {
     fails Refusal.too_large
   }
 
@@ -219,6 +245,10 @@ pub fn Book.act(edit self, client: Str, action: Action) -> Outcome {
 
   claim if action is :buy(_) and (old @accounts).get(client) is some(was) {
     if was.standing(@today, @policy).is_restricted() { fails }
+  }
+
+  if action is :buy(trade) | :sell(trade) | :sell_pledged(trade) and @halted.has(trade.symbol) {
+    fail Refusal.halted
   }
 
   if edit @accounts.get(client) is some(account) {

@@ -1,6 +1,6 @@
 import ./calls { Credit }
 import ./money { max_yen }
-import ./samples { auto_at, january, sample_policy, trade }
+import ./samples { auto_at, january, lot, sample_policy, trade }
 
 // Each has 1,000 shares. Ann borrowed 600,000 yen for hers, and Ben nothing.
 fn ann_and_ben() -> Book {
@@ -59,4 +59,48 @@ test "a close on the calendar's last day fails" {
   var book = ann_and_ben()
   book.advance_to(Date { year: 9999, month: 12, day: 31 })
   expect book.close(auto_at(750)) fails :calendar_ends
+}
+
+// Without the halt, most of these would be refused for another reason. Ann is restricted, Cho has
+// no account, nobody has pledged anything, and NEW has no price.
+test "a halt refuses every client's trades before any other reason, and changes nothing else" {
+  symbol = each("AUTO", "NEW")
+  order = trade(symbol, each(1, Int.max_value()), 750)
+  var book = ann_and_ben()
+  _ = book.close(auto_at(750))
+  book.advance_to(january(8))
+  before = book
+
+  book.halt(symbol)
+  for action in [Action.buy(order), :sell(order), :sell_pledged(order)] {
+    for client in ["ann", "ben", "cho"] { expect book.act(client, action) fails :halted }
+  }
+
+  book.resume(symbol)
+  expect book == before
+}
+
+test "a halt lasts through closes and days, until that security's next resume" {
+  var book = ann_and_ben()
+  sale: Action = :sell(trade("AUTO", 1, 750))
+  book.halt("AUTO")
+  book.halt("AUTO")
+  book.resume("BANK")
+  book.resume("auto")
+  expect book.close(auto_at(750)).map(notice => notice.client) == ["ann"]
+  book.advance_to(january(5))
+  expect book.act("ann", sale) fails :halted
+
+  book.resume("AUTO")
+  expect book.act("ann", sale).credits == [Credit { call: 1, yen: 225, still_owed: 74_775 }]
+}
+
+test "a halted security can be pledged and released, and others can be traded" {
+  var book = ann_and_ben()
+  book.halt("BANK")
+  _ = book.act("ben", :pledge(lot("BANK", 3)))
+  _ = book.act("ben", :release(lot("BANK", 1)))
+  _ = book.act("ben", :sell(trade("AUTO", 1000, 1000)))
+  expect book.accounts["ben"].portfolio.value(book.prices, book.policy)
+    == Valuation { cash: 1_000_000, positions: 0, pledged: 800 }
 }
