@@ -32,6 +32,10 @@ pub spec fn trades_any(action: Action, symbols: Set<Text>) -> Bool {
   }
 }
 
+pub spec fn trade_none(actions: [Action], symbols: Set<Text>) -> Bool {
+  every action in actions { not trades_any(action, symbols) }
+}
+
 pub table Refusal     | message: Str {
   halted              | "trading in the security is halted"
   restricted          | "trading is restricted"

@@ -1,5 +1,6 @@
 // Where each client stands on the book's date.
 import ./account { Account }
+import ./actions { trade_none }
 import ./book { Book }
 import ./calendar { business_days_between, nth_day_is_reached }
 import ./calls { Call }
@@ -70,6 +71,7 @@ spec fn is_true_of_call(open: OpenCall, account: Account, book: Book) -> Bool {
     and open.ways.first() is some([:deposit(_)])
     and every way in open.ways {
       is_just_enough(way, open.needed, account.portfolio, book.prices, book.policy)
+        and trade_none(way, book.halted)
     }
 }
 
@@ -103,7 +105,9 @@ fn describe(book: Book, client: Str, account: Account) -> Statement {
       is_overdue: is_overdue(call, book.today),
       may_force_sale: may_force_sale(call, book.today),
       needed,
-      ways: ways_to_meet(needed, account.portfolio, valuation, book.prices, book.policy),
+      ways: ways_to_meet(
+        needed, account.portfolio, valuation, book.prices, book.policy, book.halted,
+      ),
     })
   }
 

@@ -1,4 +1,4 @@
-import ./samples { auto_at, january, sample_policy, trade }
+import ./samples { auto_at, january, lot, sample_policy, trade }
 
 // Ann owes 75,000 yen by the 7th, and an urgent 70,000 by the 6th.
 fn called_twice() -> Book {
@@ -38,4 +38,20 @@ test "each call reaches forced selling on its own date, with no close needed" {
     book.advance_to(january(day))
     expect statements(book)[0].open_calls.map(open => open.may_force_sale) == [older, newer]
   }
+}
+
+test "no way sells a halted security, though one may pledge it" {
+  var book = called_twice()
+  _ = book.act("ann", :pledge(lot("BANK", 100)))
+  deposit: Way = [:deposit(35_000)]
+  pledge: Way = [:pledge(lot("BANK", 88))]
+  sale: Way = [:sell(trade("AUTO", 180, 650))]
+  pledged_sale: Way = [:sell_pledged(trade("BANK", 100, 500)), :deposit(25_000)]
+
+  book.halt("AUTO")
+  expect statements(book)[0].open_calls[0].ways == [deposit, pledge, pledged_sale]
+  book.halt("BANK")
+  expect statements(book)[0].open_calls[0].ways == [deposit, pledge]
+  book.resume("AUTO")
+  expect statements(book)[0].open_calls[0].ways == [deposit, pledge, sale]
 }

@@ -1,5 +1,5 @@
 // The ways to earn a given credit or else repay the loan, at the last closing prices.
-import ./actions { Action, Lot, Trade }
+import ./actions { Action, Lot, Trade, trade_none }
 import ./holding { Holding, least_sale }
 import ./money { PositiveYen, Shares, Yen, discounted, yen_for }
 import ./policy { Policy }
@@ -86,13 +86,14 @@ spec fn is_less_of(less: Action, action: Action) -> Bool {
 }
 
 // Lists a cash deposit, a pledge of each accepted security that the client has already, and a sale
-// of each holding. `valuation` is the portfolio's at these prices.
+// of each holding that isn't halted. `valuation` is the portfolio's at these prices.
 internal fn ways_to_meet(
   needed: PositiveYen,
   portfolio: Portfolio,
   valuation: Valuation,
   prices: Prices,
   policy: Policy,
+  halted: Set<Text>,
 ) -> List<Way> {
   proved require portfolio.is_priced(prices, policy), portfolio.is_within_limit(prices, policy)
   proved require valuation.positions == positions_value(portfolio.positions, prices)
@@ -100,6 +101,7 @@ internal fn ways_to_meet(
 
   claim result.first() is some([:deposit(_)])
   claim every way in result { is_just_enough(way, needed, portfolio, prices, policy) }
+  claim every way in result { trade_none(way, halted) }
 
   cash = portfolio.cash
   has_positions = not portfolio.positions.is_empty()
@@ -114,6 +116,7 @@ internal fn ways_to_meet(
   for symbol in portfolio.positions.keys().sorted() {
     invariant every way in ways { is_just_enough(way, needed, portfolio, prices, policy) }
 
+    if halted.has(symbol) { continue }
     whole = Trade { symbol, shares: portfolio.positions[symbol], price: prices[symbol] }
     holding =
       Holding.position(whole, valuation.positions, portfolio.positions.size == 1, cash, policy)
@@ -129,6 +132,7 @@ internal fn ways_to_meet(
   for symbol in portfolio.pledged.keys().sorted() {
     invariant every way in ways { is_just_enough(way, needed, portfolio, prices, policy) }
 
+    if halted.has(symbol) { continue }
     whole = Trade { symbol, shares: portfolio.pledged[symbol], price: prices[symbol] }
     holding = Holding.pledged(whole, has_positions, cash, policy)
     sale = sale_toward(needed, holding) else continue

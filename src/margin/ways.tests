@@ -10,7 +10,14 @@ const sample = Portfolio {
 
 fn ways_at(price: Price, needed: PositiveYen, portfolio: Portfolio = sample) -> List<Way> {
   prices = auto_at(price)
-  ways_to_meet(needed, portfolio, portfolio.value(prices, sample_policy), prices, sample_policy)
+  ways_to_meet(
+    needed,
+    portfolio,
+    portfolio.value(prices, sample_policy),
+    prices,
+    sample_policy,
+    Set(),
+  )
 }
 
 test "each way takes just enough shares" {
@@ -30,7 +37,7 @@ test "each way takes just enough shares" {
 
 fn ways_in_lots(board_lot: PositiveShares, needed: PositiveYen) -> List<Way> {
   policy = Policy { ..sample_policy, board_lot, board_lot_by_symbol: Map.of_pairs([("BANK", 30)]) }
-  ways_to_meet(needed, sample, sample.value(auto_at(700), policy), auto_at(700), policy)
+  ways_to_meet(needed, sample, sample.value(auto_at(700), policy), auto_at(700), policy, Set())
 }
 
 test "a sale is in its symbol's board lots, and a pledge in single shares" {
@@ -87,7 +94,7 @@ test "no smaller sale than the reported one would do, at any price up to 3 yen" 
     prices: Prices = Map.of_pairs([("BANK", Price.units(hundredths * 100))])
     valuation = penny_stock.value(prices, sample_policy)
     for needed in 1..=8 {
-      for way in ways_to_meet(needed, penny_stock, valuation, prices, policy) {
+      for way in ways_to_meet(needed, penny_stock, valuation, prices, policy, Set()) {
         [:sell(sale) | :sell_pledged(sale)] = way else continue
         expect sale.shares % policy.board_lot == 0 or sale.shares == 12
         for shares in 1..=sale.shares {
@@ -104,7 +111,7 @@ test "no smaller sale than the reported one would do, at any price up to 3 yen" 
 test "one share can meet a call that two wouldn't" {
   portfolio = Portfolio { cash: -100, positions: Map.of_pairs([("AUTO", 11)]) }
   valuation = portfolio.value(auto_at(1.3), sample_policy)
-  expect ways_to_meet(1, portfolio, valuation, auto_at(1.3), sample_policy)[1]
+  expect ways_to_meet(1, portfolio, valuation, auto_at(1.3), sample_policy, Set())[1]
     == [:sell(trade("AUTO", 1, 1.3))]
 }
 
@@ -123,7 +130,7 @@ fn ways_with_loan(
   }
 
   policy = Policy { ..sample_policy, collateral_discounts: Map.of_pairs([("BANK", discount)]) }
-  ways_to_meet(needed, portfolio, portfolio.value(auto_at(0), policy), auto_at(0), policy)
+  ways_to_meet(needed, portfolio, portfolio.value(auto_at(0), policy), auto_at(0), policy, Set())
     .filter(way => way[0] is not :pledge(_))
 }
 
