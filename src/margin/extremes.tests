@@ -81,13 +81,16 @@ fn follow(take book: Book, steps: [Action], call: Int) -> Bool {
   true
 }
 
-fn run_at_extremes(seed: Int) -> Int {
+fn run_at_extremes(seed: Int, has_halts: Bool = false) -> Int {
   var rng = random.new(seed), met = 0
   var book = Book(any_policy(edit rng), january(4))
   for _ in 0..200 {
     if rng.below(5) == 0 {
       closing = Map.of_pairs([(copy symbols[rng.below(symbols.size)], any_price(edit rng))])
       _ = book.close(closing) catch problem { expect problem == :account_too_large("ann") }
+    } else if has_halts and rng.below(10) == 0 {
+      symbol = symbols[rng.below(symbols.size)]
+      if book.halted.has(symbol) { book.resume(symbol) } else { book.halt(symbol) }
     } else {
       _ = book.act("ann", any_action(book, edit rng)) catch _ {}
     }
@@ -101,6 +104,7 @@ fn run_at_extremes(seed: Int) -> Int {
 
 test "no amount makes a book panic, and a way or a plan works unless it's too large" (seed: Int) {
   _ = run_at_extremes(seed)
+  _ = run_at_extremes(seed, has_halts: true)
 }
 
 test "the extremes reach open calls" {

@@ -19,12 +19,13 @@ const symbols: [Str; 3] = ["AUTO", "BANK", "CHIP"]
 
 // Prices start at a few hundred yen, at a few yen, or below one. Cash amounts are to scale. In a
 // rout they swing further, and a client who has been called often sells a whole position.
-table Market | divisor: Int | is_rout: Bool {
-  ordinary   | 1            | false
-  pennies    | 150          | false
-  fractions  | 1000         | false
-  rout       | 1            | true
-  penny_rout | 150          | true
+table Market   | divisor: Int | is_rout: Bool | has_halts: Bool {
+  ordinary     | 1            | false         | false
+  pennies      | 150          | false         | false
+  fractions    | 1000         | false         | false
+  rout         | 1            | true          | false
+  penny_rout   | 150          | true          | false
+  halting_rout | 1            | true          | true
 }
 
 fn random_policy(edit rng: random.Rng) -> Policy {
@@ -112,6 +113,8 @@ fn run_history(market: Market, seed: Int, inspect: fn(Book, Statement, Model)) {
       }
 
       book.advance_to(models[0].today)
+    } else if market.has_halts and rng.below(5) == 0 {
+      halt_or_resume_both(edit book, edit models, edit rng)
     } else {
       who = rng.below(clients.size)
       sale = if market.is_rout and rng.below(2) == 0 { sell_out(models[who], prices) } else { none }
@@ -149,6 +152,18 @@ fn close_both(edit book: Book, edit models: List<Model>, prices: Prices) {
 
   notices = book.close(prices).sorted_by(notice => notice.client[..])
   expect notices.map(notice => (notice.client, news_of(notice.change))) == expected
+}
+
+// The security may be halted already, or not be, in either case.
+fn halt_or_resume_both(edit book: Book, edit models: List<Model>, edit rng: random.Rng) {
+  symbol = symbols[rng.below(symbols.size)]
+  if rng.below(3) == 0 {
+    book.halt(symbol)
+    for edit model in models { model.halted.push(symbol) }
+  } else {
+    book.resume(symbol)
+    for edit model in models { model.halted.retain(one => one != symbol) }
+  }
 }
 
 fn act_in_both(edit book: Book, client: Str, edit model: Model, action: Action) {
@@ -257,7 +272,7 @@ fn kind_of(action: Action) -> Text {
 }
 
 test "a statement lists just the pledges that earn anything and the sales that spare a yen" {
-  run_history(each(Market.all), each(0..30), (book, found, _) => {
+  run_history(each(Market.all), each(0..30), (book, found, model) => {
     if found.open_calls.is_empty() { return }
     account = book.accounts[found.client]
     var offers: List<Action> = [:deposit(1)]
@@ -270,10 +285,12 @@ test "a statement lists just the pledges that earn anything and the sales that s
     offers.retain(offer => owed_after(book, found.client, offer) < account.ledger.owed())
     var sales = List<Action>()
     for symbol, shares in account.portfolio.positions {
+      if model.halted.has(symbol) { continue }
       sales.push(:sell(trade(symbol, shares, book.prices[symbol])))
     }
 
     for symbol, shares in account.portfolio.pledged {
+      if model.halted.has(symbol) { continue }
       sales.push(:sell_pledged(trade(symbol, shares, book.prices[symbol])))
     }
 
@@ -303,6 +320,7 @@ fn sales_in_a_fall(book: Book, client: Str) -> List<Action> {
   var sales = List<Action>()
   for percent in [97, 80] {
     for symbol, last in book.prices {
+      if book.halted.has(symbol) { continue }
       price = Price.units(last.units * percent / 100)
       if portfolio.positions.get(symbol) is some(shares) {
         sales.push(:sell(trade(symbol, shares.ceil_div(3), price)))
@@ -447,4 +465,26 @@ test "the histories reach each kind of plan" {
     "sell pledged and sell pledged",
     "sell pledged and deposit",
   ])
+}
+
+test "the halts reach each kind of plan for a client who holds a halted position" {
+  var reached = Set<Text>()
+  for seed in 0..30 {
+    run_history(:halting_rout, seed, (book, found, _) => {
+      positions = book.accounts[found.client].portfolio.positions
+      if not positions.any((symbol, _) => book.halted.has(symbol)) { return }
+      for plan in plans_for(book, found.client) {
+        reached.add(plan.steps.last_items(2).map(verb_of).join(" and "))
+      }
+    })
+  }
+
+  expect reached.has_all(Set.of([
+    "deposit",
+    "sell",
+    "sell pledged",
+    "sell and sell pledged",
+    "sell and deposit",
+    "sell pledged and deposit",
+  ]))
 }

@@ -16,6 +16,7 @@ pub data Model {
   policy: Policy,
   today: Date,
   prices: Map<Text, Int> = Map(),  // In ten-thousandths of a yen.
+  halted: List<Text> = [],         // Each halt is kept until its security resumes.
   cash: Int = 0,
   positions: Map<Text, Int> = Map(),
   pledged: Map<Text, Int> = Map(),
@@ -140,6 +141,10 @@ fn Model.earned(self, action: Action, take next: Model) -> Int {
 }
 
 fn Model.refusal(self, action: Action, take next: Model) -> Refusal? {
+  if action is :buy(trade) | :sell(trade) | :sell_pledged(trade) and @halted.has(trade.symbol) {
+    return :halted
+  }
+
   adds_risk = action is :buy(_) | :withdraw(_) | :release(_)
   if action is :buy(_) and @is_restricted() { return :restricted }
   if adds_risk and @debts.size > 0 { return :call_is_open }

@@ -32,10 +32,12 @@ pub fn slow_steps(
   portfolio: Portfolio,
   prices: Prices,
   policy: Policy,
+  halted: Set<Text>,
 ) -> List<Action> {
   var model = Model {
     policy,
     today: january(4),
+    halted: halted.keys(),
     cash: portfolio.cash,
     debts: [Debt { number: 1, owed: needed, due: january(5), forced_selling_from: january(6) }],
     statuses: [:open],
@@ -65,11 +67,13 @@ fn is_enough(action: Action, number: Int, take model: Model) -> Bool {
 }
 
 fn next_step(number: Int, model: Model) -> Action {
-  has_positions = model.positions.values().sum() > 0
+  has_positions =
+    model.positions.any((symbol, shares) => shares > 0 and not model.halted.has(symbol))
   holdings = if has_positions { model.positions } else { model.pledged }
   var cheapest: Action? = none, fewest_yen = Int.max_value()
   var largest: Action? = none, most_yen = -1
   for symbol in holdings.keys().sorted() {
+    if model.halted.has(symbol) { continue }
     board_lot = model.policy.board_lot_by_symbol.get(symbol) else model.policy.board_lot
     for shares in 1..=holdings[symbol] {
       is_whole = shares == holdings[symbol]

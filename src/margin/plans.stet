@@ -62,7 +62,9 @@ pub spec fn is_true_plan(plan: Plan, account: Account, book: Book) -> Bool {
         allows_forced_selling(newest, book) and newest.deadline.due < book.today
       })
       and plan.needed == account.ledger.calls[..plan.through_call].sum(call => call.owed())
-      and are_just_enough(plan.steps, plan.needed, account.portfolio, book.prices, book.policy)
+      and are_just_enough(
+        plan.steps, plan.needed, account.portfolio, book.prices, book.policy, book.halted,
+      )
   }
 }
 
@@ -108,7 +110,9 @@ fn plan_through(at: Int, is_forced: Bool, book: Book, client: Str, account: Acco
 
   claim result.client == client and result.is_forced == is_forced and result.through_call == at + 1
   claim result.needed == account.ledger.calls[..at + 1].sum(call => call.owed())
-  claim are_just_enough(result.steps, result.needed, account.portfolio, book.prices, book.policy)
+  claim are_just_enough(
+    result.steps, result.needed, account.portfolio, book.prices, book.policy, book.halted,
+  )
 
   valuation = account.portfolio.value(book.prices, book.policy) catch _ {
     panic("a book takes no action or price that would leave an account without a value")
@@ -116,6 +120,6 @@ fn plan_through(at: Int, is_forced: Bool, book: Book, client: Str, account: Acco
 
   calls = account.ledger.calls
   needed = calls[..at + 1].sum(call => call.owed())
-  steps = steps_to_meet(needed, account.portfolio, valuation, book.prices, book.policy)
+  steps = steps_to_meet(needed, account.portfolio, valuation, book.prices, book.policy, book.halted)
   Plan { client, is_forced, through_call: calls[at].number, needed, steps }
 }

@@ -4,7 +4,7 @@ part proofs/proved
 
 import time { Date }
 import ./account { Account, Change, tells }
-import ./actions { Action, Refusal, Trade }
+import ./actions { Action, Refusal, Trade, trade_none, trades_any }
 import ./book { Book, updated }
 import ./calls { Call, shares_out }
 import ./money { PositiveShares }

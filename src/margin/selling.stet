@@ -1,5 +1,5 @@
 // What to sell, across a client's holdings, to earn a given credit or else repay the loan.
-import ./actions { Action, Trade }
+import ./actions { Action, Trade, trade_none, trades_any }
 import ./holding { Holding, least_sale, value_of }
 import ./money { PositiveYen, Ratio, Yen, portion, yen_for }
 import ./policy { Policy }
@@ -14,12 +14,13 @@ pub spec fn are_just_enough(
   portfolio: Portfolio,
   prices: Prices,
   policy: Policy,
+  halted: Set<Text>,
 ) -> Bool {
-  steps.last() is some(last) and {
+  trade_none(steps, halted) and steps.last() is some(last) and {
     earlier = steps[..steps.size - 1]
-    fall_short(earlier, needed, portfolio, prices, policy)
+    fall_short(earlier, needed, portfolio, prices, policy, halted)
       and if after_steps(earlier, portfolio) is some(now) {
-        is_in_turn(last, now)
+        is_in_turn(last, now, halted)
           and is_just_enough(
             [last],
             needed_now(needed, portfolio, now, prices, policy),
@@ -37,10 +38,12 @@ pub spec fn fall_short(
   portfolio: Portfolio,
   prices: Prices,
   policy: Policy,
+  halted: Set<Text>,
 ) -> Bool {
   every at, step in steps {
     if after_steps(steps[..at], portfolio) is some(now) {
-      falls_short(step, needed_now(needed, portfolio, now, prices, policy), now, prices, policy)
+      still_needed = needed_now(needed, portfolio, now, prices, policy)
+      falls_short(step, still_needed, now, prices, policy, halted)
     }
   }
 }
@@ -51,21 +54,26 @@ pub spec fn falls_short(
   portfolio: Portfolio,
   prices: Prices,
   policy: Policy,
+  halted: Set<Text>,
 ) -> Bool {
-  is_in_turn(step, portfolio)
+  is_in_turn(step, portfolio, halted)
     and sells_out(portfolio, step)
     and is_at_close(step, prices)
     and portfolio.relief(step, prices, policy) >= 0
     and rest_after(step, needed, portfolio, prices, policy) > 0
 }
 
-pub spec fn is_in_turn(step: Action, portfolio: Portfolio) -> Bool {
+pub spec fn is_in_turn(step: Action, portfolio: Portfolio, halted: Set<Text>) -> Bool {
   match step {
     :sell(_) => true
-    :sell_pledged(_) => portfolio.positions.is_empty()
-    :deposit(_) => portfolio.positions.is_empty() and portfolio.pledged.is_empty()
+    :sell_pledged(_) => are_halted(portfolio.positions, halted)
+    :deposit(_) => are_halted(portfolio.positions, halted) and are_halted(portfolio.pledged, halted)
     else => false
   }
+}
+
+spec fn are_halted(holdings: Holdings, halted: Set<Text>) -> Bool {
+  every symbol, _ in holdings { halted.has(symbol) }
 }
 
 // It's none if a step can't be settled.
@@ -87,34 +95,42 @@ pub spec fn needed_now(
 }
 
 // Sells the largest holding whose turn it is, until one alone is enough. If none ever is, the last
-// step is a deposit. `valuation` is the portfolio's at these prices.
+// step is a deposit. Halted holdings are passed over. `valuation` is the portfolio's at these
+// prices.
 internal fn steps_to_meet(
   needed: PositiveYen,
   portfolio: Portfolio,
   valuation: Valuation,
   prices: Prices,
   policy: Policy,
+  halted: Set<Text>,
 ) -> List<Action> {
   proved require valuation.positions == positions_value(portfolio.positions, prices)
   proved require not portfolio.is_repaid()
 
-  claim are_just_enough(result, needed, portfolio, prices, policy)
+  claim are_just_enough(result, needed, portfolio, prices, policy, halted)
 
-  turns = turns_of(portfolio.positions, prices, _ => policy.restore_ratio)
-    + turns_of(portfolio.pledged, prices, symbol => policy.collateral_discounts[symbol])
+  positions = for_sale(portfolio.positions, halted)
+  pledged = for_sale(portfolio.pledged, halted)
+  turns = turns_of(positions, prices, _ => policy.restore_ratio)
+    + turns_of(pledged, prices, symbol => policy.collateral_discounts[symbol])
   var steps = List<Action>()
   var left = Remainder {
     needed,
     cash: portfolio.cash,
-    positions: portfolio.positions,
+    halted: proof_only(halted),
+    halted_positions: portfolio.positions.size - positions.size,
+    positions,
     positions_value: valuation.positions,
-    pledged: portfolio.pledged,
+    pledged,
   }
 
   while not left.in_turn().is_empty() {
-    invariant left.is_sound(prices) and fall_short(steps, needed, portfolio, prices, policy)
+    invariant left.is_sound(prices) and identical(left.halted, halted) and trade_none(steps, halted)
+    invariant fall_short(steps, needed, portfolio, prices, policy, halted)
     invariant if after_steps(steps, portfolio) is some(now) {
-      left.matches(now) and left.needed == needed_now(needed, portfolio, now, prices, policy)
+      left.matches(now, prices)
+        and left.needed == needed_now(needed, portfolio, now, prices, policy)
     }
 
     turn = turns[steps.size]
@@ -126,7 +142,12 @@ internal fn steps_to_meet(
     steps.push(left.sell_out(turn.largest, prices, policy))
   }
 
-  steps + [:deposit(min(left.needed, -left.cash))]
+  steps
+    + [:deposit(if left.halted_positions > 0 { left.needed } else { min(left.needed, -left.cash) })]
+}
+
+fn for_sale(holdings: Holdings, halted: Set<Text>) -> Holdings {
+  holdings.filter((symbol, _) => not halted.has(symbol))
 }
 
 // Of the holdings that are left to choose from, the ones that would raise the most cash and earn
@@ -158,22 +179,34 @@ fn turns_of(holdings: Holdings, prices: Prices, ratio_of: fn(Str) -> Ratio) -> L
 data Remainder {
   needed: PositiveYen,
   cash: Int,
-  positions: Holdings,
-  positions_value: Yen,
-  pledged: Holdings,
+  halted: ProofOnly<Set<Text>>,
+  halted_positions: Size,  // While there are any, repaying the loan ends no call.
+  positions: Holdings,     // Just those that can be sold.
+  positions_value: Yen,    // Of the halted ones too.
+  pledged: Holdings,       // Just those that can be sold.
 }
 
 spec fn Remainder.is_sound(self, prices: Prices) -> Bool {
-  @positions_value == positions_value(@positions, prices) and (@positions.size > 0 or @cash < 0)
+  positions_value(@positions, prices) <= @positions_value
+    and (@positions.size + @halted_positions > 0 or @cash < 0)
+    and every symbol: Text {
+      if @halted.has(symbol) { not @positions.has(symbol) and not @pledged.has(symbol) }
+    }
 }
 
-spec fn Remainder.matches(self, portfolio: Portfolio) -> Bool {
+spec fn Remainder.matches(self, portfolio: Portfolio, prices: Prices) -> Bool {
   @cash == portfolio.cash
-    and identical(@positions, portfolio.positions)
-    and identical(@pledged, portfolio.pledged)
+    and @positions.size + @halted_positions == portfolio.positions.size
+    and @positions_value == positions_value(portfolio.positions, prices)
+    and every symbol: Text {
+      if not @halted.has(symbol) {
+        @positions.get(symbol) == portfolio.positions.get(symbol)
+          and @pledged.get(symbol) == portfolio.pledged.get(symbol)
+      }
+    }
 }
 
-// Pledged shares are sold only once no position is left.
+// Pledged shares are sold only once no position is left to sell.
 fn Remainder.in_turn(self) -> read Holdings {
   if @positions.is_empty() { @pledged } else { @positions }
 }
@@ -185,9 +218,10 @@ fn Remainder.sale(self, take trade: Trade) -> Action {
 fn Remainder.holding(self, symbol: Str, prices: Prices, policy: Policy) -> Holding {
   whole = Trade { symbol, shares: @in_turn()[symbol], price: prices[symbol] }
   if @positions.is_empty() {
-    Holding.pledged(whole, has_positions: false, @cash, policy)
+    Holding.pledged(whole, has_positions: @halted_positions > 0, @cash, policy)
   } else {
-    Holding.position(whole, @positions_value, @positions.size == 1, @cash, policy)
+    is_only_one = @positions.size + @halted_positions == 1
+    Holding.position(whole, @positions_value, is_only_one, @cash, policy)
   }
 }
 
@@ -200,10 +234,11 @@ fn Remainder.is_met_by(self, symbol: Str, prices: Prices, policy: Policy) -> Boo
 fn Remainder.cheapest_sale(self, prices: Prices, policy: Policy) -> Action? {
   proved require @is_sound(prices)
 
+  claim if result is some(sale) { not trades_any(sale, @halted) }
   claim if result is some(sale) {
     every now: Portfolio {
-      if @matches(now) {
-        is_in_turn(sale, now) and is_just_enough([sale], @needed, now, prices, policy)
+      if @matches(now, prices) {
+        is_in_turn(sale, now, @halted) and is_just_enough([sale], @needed, now, prices, policy)
       }
     }
   }
@@ -212,7 +247,7 @@ fn Remainder.cheapest_sale(self, prices: Prices, policy: Policy) -> Action? {
   for symbol, _ in @in_turn() {
     invariant every trade in sales {
       every now: Portfolio {
-        if @matches(now) { is_just_enough([@sale(trade)], @needed, now, prices, policy) }
+        if @matches(now, prices) { is_just_enough([@sale(trade)], @needed, now, prices, policy) }
       }
     }
 
@@ -230,12 +265,12 @@ fn Remainder.sell_out(edit self, symbol: Str, prices: Prices, policy: Policy) ->
 
   proved require @is_sound(prices) and not @is_met_by(symbol, prices, policy)
 
-  claim @is_sound(prices)
+  claim @is_sound(prices) and not trades_any(result, @halted)
   claim every now: Portfolio {
-    if was.matches(now) {
-      falls_short(result, was.needed, now, prices, policy)
+    if was.matches(now, prices) {
+      falls_short(result, was.needed, now, prices, policy, @halted)
         and if now.after(result) returns next {
-          @matches(next) and @needed == needed_now(was.needed, now, next, prices, policy)
+          @matches(next, prices) and @needed == needed_now(was.needed, now, next, prices, policy)
         }
     }
   }

@@ -17,6 +17,7 @@ fn steps_for(
   cash: Balance,
   positions: [(Text, PositiveShares)],
   pledged: [(Text, PositiveShares)] = [],
+  halted: [Text] = [],
 ) -> List<Action> {
   portfolio = Portfolio {
     cash,
@@ -24,7 +25,8 @@ fn steps_for(
     pledged: Map.of_pairs(copy pledged),
   }
 
-  steps_to_meet(needed, portfolio, portfolio.value(prices, in_hundreds), prices, in_hundreds)
+  valuation = portfolio.value(prices, in_hundreds)
+  steps_to_meet(needed, portfolio, valuation, prices, in_hundreds, Set.of(halted))
 }
 
 fn sell(symbol: Str, shares: PositiveShares) -> Action {
@@ -77,6 +79,23 @@ test "a plan goes on past a sale that would leave too much cash" {
     == [sell("AUTO", 1), sell("BANK", 1)]
 }
 
+test "a halted holding is passed over, for other positions, pledged shares and then a deposit" {
+  positions: List<(Text, PositiveShares)> = [("AUTO", 1000), ("CHIP", 100)]
+  pledged: List<(Text, PositiveShares)> = [("BANK", 100), ("BOND", 100)]
+  expect steps_for(1, big_loan, positions, pledged, ["AUTO"]) == [sell("CHIP", 100)]
+  expect steps_for(31_000, big_loan, positions, pledged, ["AUTO"])
+    == [sell("CHIP", 100), sell_pledged("BOND", 100)]
+  expect steps_for(40_000, big_loan, positions, pledged, ["AUTO", "BANK"])
+    == [sell("CHIP", 100), sell_pledged("BOND", 100), :deposit(9000)]
+}
+
+test "repaying the loan ends nothing while a halted position remains, unlike a halted pledge" {
+  expect steps_for(90_000, -100, [("AUTO", 100), ("DUST", 1)], [("BANK", 200)], ["DUST"])
+    == [sell("AUTO", 100), sell_pledged("BANK", 200), :deposit(10_000)]
+  expect steps_for(90_000, each(-100, 0, 100), [("AUTO", 100)], [], ["AUTO"]) == [:deposit(90_000)]
+  expect steps_for(90_000, -100, [], [("BANK", 200)], ["BANK"]) == [:deposit(100)]
+}
+
 const symbols: [Str; 6] = ["b", "C", "a", "AB", "A", "c"]
 
 fn some_holdings(edit rng: random.Rng) -> Holdings {
@@ -91,6 +110,7 @@ fn some_holdings(edit rng: random.Rng) -> Holdings {
 // The amounts are small and often round, so that ties and rounding decide many of the steps.
 test "the steps agree with the model" {
   var rng = random.new(each(0..20))
+  has_halts = each(false, true)
   for _ in 0..500 {
     var closes: Prices = Map()
     var policy = Policy { ..sample_policy, board_lot: 1 + rng.below(5) }
@@ -109,7 +129,8 @@ test "the steps agree with the model" {
 
     if portfolio.is_repaid() { continue }
     needed = 1 + rng.below([5, 30, 100][rng.below(3)])
-    expect steps_to_meet(needed, portfolio, portfolio.value(closes, policy), closes, policy)
-      == slow_steps(needed, portfolio, closes, policy)
+    halted = Set.of(closes.keys().filter(_ => has_halts and rng.below(3) == 0))
+    expect steps_to_meet(needed, portfolio, portfolio.value(closes, policy), closes, policy, halted)
+      == slow_steps(needed, portfolio, closes, policy, halted)
   }
 }

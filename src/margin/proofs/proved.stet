@@ -10,10 +10,10 @@ fn pay_toward(edit book: Book, client: Str, action: Action, at: Int) {
   proved require 0 <= at < calls_of(book, client).size
     and calls_of(book, client)[at].status is :open
   proved require account_of(book, client).portfolio.can_offer(action, book.prices, book.policy)
-  proved require is_at_close(action, book.prices)
+  proved require is_at_close(action, book.prices) and not trades_any(action, book.halted)
 
   claim if fails { fails Refusal.too_large }
-  claim book.today == (old book).today
+  claim book.today == (old book).today and identical(book.halted, (old book).halted)
   claim identical(book.prices, (old book).prices) and identical(book.policy, (old book).policy)
   claim if succeeds {
     portfolio.after(action) returns next and identical(account_of(book, client).portfolio, next)
@@ -50,7 +50,9 @@ fn record_short(edit book: Book, client: Str, steps: [Action], at: Int) {
     account_of(book, client).portfolio,
     book.prices,
     book.policy,
+    book.halted,
   )
+  proved require trade_none(steps, book.halted)
 
   claim if fails { fails Refusal.too_large }
   claim if succeeds { is_partway(was, book, client, steps, at) }
@@ -69,6 +71,7 @@ spec fn is_partway(was: Book, now: Book, client: Str, steps: [Action], at: Int) 
   now.today == was.today
     and identical(now.prices, was.prices)
     and identical(now.policy, was.policy)
+    and identical(now.halted, was.halted)
     and identical(after_steps(steps, first), portfolio)
     and 0 <= at < calls_of(was, client).size
     and at < calls_of(now, client).size
