@@ -1,4 +1,5 @@
-// The command's input: a JSON object on each line, for a close or for a client's action.
+// The command's input: a JSON object on each line, for a close, a halt, a resume or a client's
+// action.
 import json { Json }
 import system
 import time { Date }
@@ -6,17 +7,31 @@ import ./margin/actions { Action }
 import ./margin/portfolio { Prices }
 
 pub data Entry { date: Date, event: Event }
-pub type Event = close(Prices) | action(client: Text, action: Action)
+
+pub type Event =
+  | close(Prices)
+  | halt(symbol: Text)
+  | resume(symbol: Text)
+  | action(client: Text, action: Action)
 
 data CloseLine is Json { date: Date, close: Prices }
+data HaltLine is Json { date: Date, halt: Text }
+data ResumeLine is Json { date: Date, resume: Text }
 data ActionLine is Json { date: Date, client: Client, action: Action }
 type Client = Text where not it.is_blank(), "can't be blank"
 
 // Reads strictly, since a misspelled or repeated name could otherwise lose a price or a deposit.
 pub fn Entry.parse(line: [u8]) -> Entry {
-  if json.parse(line).root().get("close") is not none {
+  document = json.parse(line)
+  if document.root().get("close") is not none {
     found = decode_line<CloseLine>(line)
     Entry { date: found.date, event: :close(found.close) }
+  } else if document.root().get("halt") is not none {
+    found = decode_line<HaltLine>(line)
+    Entry { date: found.date, event: :halt(found.halt) }
+  } else if document.root().get("resume") is not none {
+    found = decode_line<ResumeLine>(line)
+    Entry { date: found.date, event: :resume(found.resume) }
   } else {
     found = decode_line<ActionLine>(line)
     Entry { date: found.date, event: :action(found.client, found.action) }

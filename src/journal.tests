@@ -10,6 +10,13 @@ test "a line holds a close or an action" {
   expect Entry.parse(sale).event == :action("ann", :sell(trade("AUTO", 3, 9)))
 }
 
+test "a line may halt or resume a security" {
+  expect Entry.parse(`{"date":"2027-01-06","halt":"AUTO"}`)
+    == Entry { date: january(6), event: :halt("AUTO") }
+  expect Entry.parse(`{"resume":"AUTO","date":"2027-01-08"}`)
+    == Entry { date: january(8), event: :resume("AUTO") }
+}
+
 test "a doubtful line is rejected" {
   members = each(
     `"client":"ann","action":{"deposit":0}`,
@@ -24,6 +31,17 @@ test "a doubtful line is rejected" {
     `"close":{"AUTO":1.00001}`,
     `"close":{"AUTO":1,"AUTO":2}`,
     `"close":{},"client":"ann","action":{"deposit":1}`,
+    `"halt":"AUTO","resume":"AUTO"`,
+    `"halt":"AUTO","halt":"BANK"`,
+    `"halt":"AUTO","close":{}`,
+    `"halt":"AUTO","client":"ann"`,
+    `"halt":7203`,
+    `"halt":null`,
+    `"halt":["AUTO"]`,
+    `"resume":"AUTO","halt":null`,
+    `"resume":"AUTO","reason":"news"`,
+    `"resume":"AUTO","client":"ann","action":{"deposit":1}`,
+    `"resume":null`,
   )
   expect Entry.parse(`{"date":"2027-01-04",` + members + "}") fails json.Error { .. }
 }
@@ -31,6 +49,8 @@ test "a doubtful line is rejected" {
 // Only the caller knows which line of the journal this is.
 test "no damage to a line gives an error with a line number of its own" {
   line = each(
+    `{"date":"2027-01-06","halt":"AUTO"}`,
+    `{"date":"2027-01-08","resume":"AUTO"}`,
     `{"date":"2027-01-04","close":{"AUTO":152.3,"BANK":500}}`,
     `{"date":"2027-01-05","client":"ann","action":{"deposit":7}}`,
     `{"date":"2027-01-05","client":"ann","action":{"pledge":{"symbol":"BANK","shares":3}}}`,

@@ -8,7 +8,9 @@ import ./margin/book { Book, Problem }
 import ./margin/plans { each_plan }
 import ./margin/policy { Policy }
 import ./margin/report { each_statement }
-import ./wording { action_text, change_lines, credit_text, plan_text, repaid_text, statement_text }
+import ./wording {
+  action_text, change_lines, credit_text, halted_text, plan_text, repaid_text, statement_text,
+}
 
 const first_date = Date { year: 0, month: 1, day: 1 }
 
@@ -34,6 +36,8 @@ pub fn Replay.add(edit self, entry: Entry) {
     :close(prices) => for notice in @book.close(prices) {
       for line in change_lines(notice.change) { @note(notice.client, line) }
     }
+    :halt(symbol) => @book.halt(symbol)
+    :resume(symbol) => @book.resume(symbol)
     :action(client, action) => @act(client, action)
   }
 }
@@ -66,11 +70,11 @@ pub fn Replay.print_report<E>(edit self, report: Report, print: fn([u8]) fails E
   if not @log.is_empty() { print("\n") }
   match report {
     :accounts => {
-      print("Accounts on {date}\n")
+      print("Accounts on {date}\n{halted_text(@book.halted)}")
       each_statement(@book, statement => print(statement_text(statement)))
     }
     :sales => {
-      print("Sales on {date}\n")
+      print("Sales on {date}\n{halted_text(@book.halted)}")
       each_plan(@book, plan => print(plan_text(plan)))
     }
   }

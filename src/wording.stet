@@ -47,6 +47,12 @@ pub fn change_lines(change: Change) -> List<Text> {
   }
 }
 
+// The line under a report's heading, or nothing if no security is halted.
+pub fn halted_text(halted: Set<Text>) -> Text {
+  if halted.is_empty() { return "" }
+  "Halted: {replace_control_chars(halted.keys().sorted().join(", "))}\n"
+}
+
 pub fn statement_text(statement: Statement) -> Text {
   Statement { client, valuation, standing, open_calls } = statement
   var text = "{replace_control_chars(client)}: {standing_text(standing)}\n"

@@ -8,6 +8,7 @@ test "a price shows only the places that it has" {
 
 test "a symbol can't forge a line" {
   expect not action_text(:pledge(lot("A\nB", 1))).contains("\n")
+  expect halted_text(Set.of(["A\nB"])).count("\n") == 1
 }
 
 test "a canceled call shows what was left of it" {
