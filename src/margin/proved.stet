@@ -10,8 +10,8 @@ import ./calls { Call, shares_out }
 import ./money { PositiveShares }
 import ./plans { plans }
 import ./portfolio {
-  Prices, cash_paid_in, covered_at_higher_prices, is_market_at, lower_prices_leave_more_missing,
-  relief_is_exact, same_prices_same_value,
+  Portfolio, Prices, cash_paid_in, covered_at_higher_prices, held, is_market_at,
+  lower_prices_leave_more_missing, relief_is_exact, same_prices_same_value,
 }
 import ./report { statement }
 import ./selling { after_steps, fall_short, needed_now }
@@ -118,7 +118,12 @@ pub fn second_close_asks_nothing(
   proof_only(if repeats_prices(second, closed) { notices.is_empty() })
 }
 
-pub type Step = advance_to(Date) | close(Prices) | act(client: Text, action: Action)
+pub type Step =
+  | advance_to(Date)
+  | close(Prices)
+  | halt(Text)
+  | resume(Text)
+  | act(client: Text, action: Action)
 
 // The firm lends nothing against a gain that no close has shown. Whatever the back office and the
 // clients do, each purchase, withdrawal or release that's accepted leaves the initial ratio even if
@@ -136,6 +141,8 @@ pub fn paper_gain_is_not_lent_on(take book: Book, client: Str, steps: [Step]) ->
         _ = book.close(closing) catch _ { continue }
         lowest = updated(lowest, closing)
       }
+      :halt(symbol) => book.halt(symbol)
+      :resume(symbol) => book.resume(symbol)
       :act(who, action) => {
         spec paid = account_of(book, client).lowest_paid
         _ = book.act(who, action) catch _ { continue }
@@ -162,6 +169,41 @@ pub fn paper_gain_is_not_lent_on(take book: Book, client: Str, steps: [Step]) ->
   }
 
   proof_only(true)
+}
+
+// Once a security is halted, nobody's position in it changes and no pledged share of it turns into
+// cash, whatever the back office and the clients do short of resuming it.
+pub fn halted_shares_stay_put(
+  take book: Book,
+  symbol: Str,
+  client: Str,
+  steps: [Step],
+) -> ProofOnly<Bool> {
+  claim result
+
+  book.halt(symbol)
+  spec var has_held = true
+  for step in steps {
+    invariant book.halted.has(symbol) and has_held
+
+    spec was = account_of(book, client).portfolio
+    match step {
+      :advance_to(date) => book.advance_to(date) catch _ {}
+      :close(closing) => _ = book.close(closing) catch _ {}
+      :halt(other) => book.halt(other)
+      :resume(other) => if other != symbol { book.resume(other) }
+      :act(who, action) => _ = book.act(who, action) catch _ {}
+    }
+
+    spec has_held = has_held and is_untraded(symbol, was, account_of(book, client).portfolio)
+  }
+
+  proof_only(has_held)
+}
+
+spec fn is_untraded(symbol: Str, was: Portfolio, now: Portfolio) -> Bool {
+  held(now.positions, symbol) == held(was.positions, symbol)
+    and (held(now.pledged, symbol) == held(was.pledged, symbol) or now.cash == was.cash)
 }
 
 // A client who takes any way in their statement has met or ended that call today, and every older
