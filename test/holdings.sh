@@ -1,5 +1,6 @@
 #!/bin/sh
-# Runs the built program, $PROGRAM, for the plans of an account with 6,000 holdings and 100 calls.
+# Runs the built program, $PROGRAM, for the plans of an account with 6,000 holdings and 100 calls,
+# and then again with half of those holdings halted.
 set -eu
 
 awk 'BEGIN {
@@ -47,6 +48,33 @@ BEGIN {
   sell("sell", 3000)
   sell("sell pledged", 983)
   print "  sell pledged 400 x S0983 at 601"
+}' > expected
+
+sed -n '/^Sales on /,$p' out | cmp - expected
+
+# Every security is halted, from the last symbol to the first, and those from S1500 on resume.
+awk 'BEGIN {
+  for (at = 2999; at >= 0; at--) printf "{\"date\":\"2027-01-06\",\"halt\":\"S%04d\"}\n", at
+  for (at = 1500; at < 3000; at++) printf "{\"date\":\"2027-01-06\",\"resume\":\"S%04d\"}\n", at
+}' >> journal.jsonl
+
+"$PROGRAM" policy.json journal.jsonl --sales > out
+
+# The positions that can be sold earn 270,450,000 yen, and the pledged holdings 450,750,000.
+awk 'function sell(verb, count) {
+  for (at = 1500; at < 1500 + count; at++) printf "  %s 1,000 x S%04d at 601\n", verb, at
+}
+BEGIN {
+  printf "Sales on 2027-01-06\nHalted: S0000"
+  for (at = 1; at < 1500; at++) printf ", S%04d", at
+  print "\nann: FORCED sales for 480,000,000 yen, through call 1"
+  sell("sell", 1500)
+  sell("sell pledged", 697)
+  print "  sell pledged 400 x S2197 at 601"
+  print "ann: voluntary sales for 836,400,000 yen, through call 100"
+  sell("sell", 1500)
+  sell("sell pledged", 1500)
+  print "  deposit 115,200,000 yen"
 }' > expected
 
 sed -n '/^Sales on /,$p' out | cmp - expected
