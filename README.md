@@ -29,9 +29,13 @@ or sale is credited with what it takes off the shortfall. If a deposit or a sale
 and no loan, the calls that are still open end by *repayment*.
 
 A *plan* is a list of sales at the last closing prices that meets or ends one call and every older
-one. It ends with a deposit if selling everything isn't enough. A *forced* plan goes through the
+one. It ends with a deposit if selling all it can isn't enough. A *forced* plan goes through the
 newest call that allows forced selling. If an open call is outside that, a *voluntary* plan goes
 through the newest open call, as an alternative. [NOTES.md](NOTES.md) says how holdings are chosen.
+
+While a security is *halted*, every purchase and sale of it is refused, so no way or plan sells it.
+It can still be pledged and released, and calls fall due as usual. A line under the report's
+heading, such as `Halted: AUTO, BANK`, names what's halted on that date.
 
 | In the [policy](sample/policy.json) | Meaning |
 |-|-|
@@ -48,9 +52,13 @@ through the newest open call, as an alternative. [NOTES.md](NOTES.md) says how h
 | `board_lot_by_symbol` | Other lots for some symbols, as in `{"REIT": 1}`. Optional |
 | `restriction` | `late_calls` that were due within a span of `within_days` calendar days restrict a client for `lasts_days` after the last was due |
 
-Each line of the [journal](sample/journal.jsonl) has a `date`, and either a `close` or a `client`
-and an `action`. Dates can't go back. The actions are `deposit` and `withdraw` (yen), `pledge` and
-`release` (`symbol`, `shares`), and `buy`, `sell` and `sell_pledged` (`symbol`, `shares`, `price`).
+Each line of the [journal](sample/journal.jsonl) has a `date`, and either a `close`, a `halt` or a
+`resume` of one symbol, or a `client` and an `action`. Dates can't go back. The actions are `deposit`
+and `withdraw` (yen), `pledge` and `release` (`symbol`, `shares`), and `buy`, `sell` and
+`sell_pledged` (`symbol`, `shares`, `price`).
+
+    {"date":"2027-01-06","halt":"AUTO"}
+    {"date":"2027-01-08","resume":"AUTO"}
 
 ## The library
 
@@ -89,6 +97,9 @@ fn main() {
 An `Outcome` has the action's `credits`, and in `repaid` the calls that it ended by repayment. Those
 are shown as they were just before they ended, so `owed()` is what went unmet. In the account's
 ledger, a call's status is `:open`, or `:met`, `:canceled` or `:repaid` with the date.
+
+`book.halt(symbol)` and `book.resume(symbol)` start and end a halt, and `book.halted` is the set of
+halted symbols. `book.act` refuses a trade in one with `:halted`.
 
 In [plans.stet](src/margin/plans.stet), `plans(book, client)` returns a client's plans, or none if
 they have no account, and `each_plan(book, visit)` passes on everyone's. Neither sells anything. To
@@ -143,11 +154,20 @@ several calls of the library are in [proved.stet](src/margin/proved.stet).
   open and it leaves the initial ratio, with each security at the lowest of its last close and every
   price that the client has paid for it since. So buying below the close never lets a client borrow
   against the gain. What was paid stops counting just when a close gives that security a price.
-- A deposit, a pledge of a priced and accepted security, or a sale of shares that the client has is
-  refused only if an amount would be too large.
+- A deposit, a pledge of a priced and accepted security, or a sale of shares that the client has and
+  that aren't halted is refused only if an amount would be too large.
 - A close fails only if an amount would be too large, or a deadline would be after the year 9999.
 - A refused action or a failed close changes nothing, and an action changes no other client's
   account.
+
+**Halts**
+- A halt or a resume changes whether that one security is halted, and nothing else in the book. No
+  close, action or change of date starts or lifts a halt.
+- A purchase or sale of a halted security is refused, with the halt as its reason. A halt has no
+  bearing on whether any other action is accepted.
+- From a halt until its resume, nobody's position in the security changes, and no pledged share of
+  it turns into cash.
+- No way or plan sells a halted security.
 
 **Statements**
 - Every client has one statement, with their account's own value, standing and open calls.
@@ -171,7 +191,8 @@ several calls of the library are in [proved.stet](src/margin/proved.stet).
 - A plan's newest call is still open before its last step. If that step is a sale, no fewer lots
   would do, and if it's a deposit, no smaller one would.
 - Each sale is at the last closing price, and is a whole holding or, as the last step, whole lots.
-  Pledged shares are sold only once no position is left, and a deposit comes only once nothing is.
+  Pledged shares are sold only once every position that's left is halted, and a deposit comes only
+  once every holding is.
 
 ## Where the proofs stop
 
@@ -181,11 +202,11 @@ above 10^18 yen, or a number of shares that doesn't fit in 64 bits.
 
 ## What's only tested
 
-- Which reason a refusal gives. That's compared with a plain model on random histories, as are the
-  calls, credits, repayments, notices and standings. An unpriced security and too large an amount
-  have examples. The histories have prices from under a yen to hundreds, routs in which clients sell
-  out, closes that leave securities out, and policies with and without an urgent rule. In them, each
-  reported way is followed too.
+- Which reason a refusal gives, other than for a halted trade. That's compared with a plain model on
+  random histories, as are the calls, credits, repayments, notices and standings. An unpriced
+  security and too large an amount have examples. The histories have prices from under a yen to
+  hundreds, routs in which clients sell out, halts, closes that leave securities out, and policies
+  with and without an urgent rule. In them, each reported way is followed too.
 - That a statement lists a pledge or a sale for every holding that could serve, and the last step of
   `each_statement`, which passes a statement to the caller. Both are checked in those histories.
 - Which holding a plan sells next, and that it finishes as soon as one holding is enough. Plans are
@@ -194,6 +215,8 @@ above 10^18 yen, or a number of shares that doesn't fit in 64 bits.
 - That nothing panics, on random amounts, prices and ratios up to the limits of their types.
 - The whole command: reading the policy and the journal, passing them to the library, and the words
   and numbers that it prints. It's tested by examples, on a year of closes for 10,000 clients, and
-  on the plans of an account with 6,000 holdings.
+  on the plans of an account with 6,000 holdings, with and without halts.
+- That a journal with no halt gives the report that it did before there were halts. The older
+  examples check that.
 
 [NOTES.md](NOTES.md) has the rules that must always hold, and the smaller ones.
