@@ -107,33 +107,35 @@ record a plan, pass each of its `steps` to `book.act`.
 
 ## What's proved
 
-These hold for `Book`, its statements and its plans, under any policy and at any prices. The rules that span
-several calls of the library are in [proved.stet](src/margin/proved.stet).
+These hold for `Book`, its statements and its plans, under any policy and at any prices. The rules
+that span several calls of the library are in [proved.stet](src/margin/proved.stet).
 
 **Nothing is demanded twice**
-- Below the maintenance ratio, a close raises what the open calls ask for to the shortfall, and
-  never above it. Otherwise it opens no call.
-- What was credited isn't called for again. After any actions by a client and a close at unchanged
-  prices, what they were credited and what they still owe come to no more than they owed or lacked
-  at first, plus whatever the actions themselves added to the shortfall, as a sale at a loss can.
-- A fall that's been called for isn't charged to a sale as well. After a sale at or below the last
-  close, the calls ask for no more than was owed or missing at the sale's price, less what the sale
-  took off the shortfall at that price.
+- Below the maintenance ratio, a close calls for just the part of the shortfall that the open calls
+  don't ask for yet. Otherwise it opens no call. After a recovery, the calls that are already open
+  can ask for more than the shortfall.
+- What was credited isn't called for again while prices stay the same. A client's credits and open
+  calls together grow only by a shortfall that wasn't called for yet, or by what their own actions
+  add to it, as a sale at a loss can.
+- A fall that's been called for isn't charged to a sale as well. A sale at or below the last close
+  clears the calls, or lowers them by at least what it takes off the shortfall at its own price,
+  less any part of that shortfall that wasn't called for yet.
 - A second close at unchanged prices, with no action in between, opens and cancels nothing.
 
 **Closes**
 - A close leaves existing calls as they were, unless the policy lets a recovery cancel them and the
-  account is back at the restore ratio. Then they're marked as canceled, and get no credit. No
-  client action cancels a call.
+  account is back at the restore ratio. Then the open ones are marked as canceled, and get no
+  credit. No client action cancels a call.
 - A close changes no portfolio. It returns one notice for each client whose calls it changed, which
   says how, and no others.
 - A call's due date and its first day of forced selling are the policy's numbers of business days
   away, with the urgent rule applied by the account's value at that close.
 
 **Credits**
-- An action's credits add up to exactly what it took off the shortfall at the book's prices, or to
-  what was owed if that's less. A cash deposit counts yen for yen. A sale below the last close gets
-  up to what it took off at its own price, so long as the calls still ask for the whole shortfall.
+- An action's credits add up to exactly what it took off the shortfall at the last closing prices,
+  or to what was owed if that's less. A cash deposit counts yen for yen.
+- The exception is a sale below the last close, which can earn more: up to what it took off the
+  shortfall at its own price, so long as the calls still ask for the whole shortfall.
 - Each call, oldest first, gets what it's owed or all that's left. Each credit names its call, what
   that call got, and what it's still owed.
 - A portfolio's value is the sum of its holdings, rounded as NOTES.md says. An action moves just the
@@ -166,33 +168,38 @@ several calls of the library are in [proved.stet](src/margin/proved.stet).
 - A purchase or sale of a halted security is refused, with the halt as its reason. A halt has no
   bearing on whether any other action is accepted.
 - From a halt until its resume, nobody's position in the security changes, and no pledged share of
-  it turns into cash.
+  it is sold. A client can still pledge it and withdraw cash against it, at its last closing price.
 - No way or plan sells a halted security.
 
 **Statements**
-- Every client has one statement, with their account's own value, standing and open calls.
-- It allows forced selling just when the policy's further business days after the due date have
-  come, and so never until the due date has passed.
-- A client who takes any way that it lists, with nothing in between, has met or ended that call and
-  every older one. The exception is a way that's refused because an amount would be too large.
-- A cash deposit is always listed. Each way is the smallest deposit, pledge or sale of its kind
-  that meets the call or ends it, where a sale is whole board lots or a whole holding. Or else it's
-  the sale of a whole holding and the smallest deposit that's then enough, which is less than the
-  plain deposit.
+- Every client with an account has one statement, with its own value, standing and open calls.
+- It allows forced selling for a call just when the policy's further business days after the due
+  date have come, and so never until the due date has passed.
+- A cash deposit is always listed as a way to meet a call.
+- A way of one step is the smallest deposit, pledge or sale of its kind that meets the call or ends
+  it. A sale is whole board lots or a whole holding.
+- A way of two steps sells a whole holding, and adds the smallest deposit that's then enough. That's
+  less than the plain deposit.
 
 **Plans**
 - A client has a forced plan just when one of their open calls allows forced selling, and it goes
-  through the newest such call. So there's none until a due date has passed. They have a voluntary
-  plan just when an open call is outside that, and it goes through the newest open call. A plan's
-  amount is what its calls are still owed.
-- A client whose plan is recorded, with nothing in between, has met or ended its calls. The
-  exception is a step that's refused because an amount would be too large, and the next two rules
-  say nothing of the steps after such a one.
+  through the newest such call. So there's none until a due date has passed. But it also takes in
+  the older calls, even one that isn't due yet.
+- They have a voluntary plan just when an open call is outside any forced plan, and it goes through
+  the newest open call. A plan's amount is what its calls are still owed.
 - A plan's newest call is still open before its last step. If that step is a sale, no fewer lots
-  would do, and if it's a deposit, no smaller one would.
-- Each sale is at the last closing price, and is a whole holding or, as the last step, whole lots.
-  Pledged shares are sold only once every position that's left is halted, and a deposit comes only
-  once every holding is.
+  would do, and if it's a deposit, no smaller one would. An earlier sale may be one that the plan
+  could do without.
+- Each sale is a whole holding or, as the last step, whole lots.
+- A plan sells pledged shares only after every position that isn't halted. It asks for a deposit
+  only after selling everything that isn't halted.
+
+**Following a way or a plan**
+- Every sale in a way or a plan is at the last closing price.
+- A client who takes a way or follows a plan, exactly as listed and with nothing in between, has met
+  or ended that call and every older one. A sale that fetches less can leave the call open.
+- No step is refused, unless an amount would be too large. The rules about ways and plans say
+  nothing of what follows such a refusal.
 
 ## Where the proofs stop
 
