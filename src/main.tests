@@ -706,3 +706,87 @@ test "a halt is no event, and is dated and checked like any line" with scenarios
       == rejected("journal line 2: the name at column 36 isn't allowed here")
   })
 }
+
+test "a corrected close, or a day's prices in two lines, opens no call" with scenarios {
+  with_samples(() => {
+    lines = [
+      close_line(4, `"AUTO":1000`),
+      close_line(4, `"BANK":500,"CHIP":1000`),
+      action_line(4, "ann", :deposit(400_000)),
+      action_line(4, "ann", :buy(trade("AUTO", 1000, 1000))),
+      action_line(4, "ben", :deposit(400_000)),
+      action_line(4, "ben", :buy(trade("CHIP", 500, 1000))),
+      action_line(4, "ben", :buy(trade("BANK", 1000, 500))),
+      close_line(5, `"AUTO":100`),
+      close_line(5, `"AUTO":1000`),
+      close_line(6, `"CHIP":500`),
+      halt_line(6, "GAME"),
+      resume_line(6, "GAME"),
+      close_line(6, `"BANK":700`),
+    ]
+    expect run_journal(lines, "--on 2027-01-07") == printed(0, """
+      Accounts on 2027-01-07
+      ann: not restricted
+        collateral 400,000 yen, positions 1,000,000 yen
+      ben: not restricted
+        collateral 350,000 yen, positions 950,000 yen
+      """)
+  })
+}
+
+test "a replaced price cancels nothing, but even a refused action ends a close" with scenarios {
+  with_samples(() => {
+    write_file("policy", policy_json.replace("false", "true"))
+    result = run_after_purchase([
+      close_line(5, `"AUTO":75`),
+      close_line(5, `"AUTO":750`),
+      close_line(6, `"AUTO":7500`),
+      close_line(6, `"AUTO":750`),
+      close_line(7, `"AUTO":700`),
+      action_line(7, "ben", :withdraw(1)),
+      close_line(7, `"AUTO":750`),
+    ])
+    expect result == printed(1, """
+      2027-01-05 ann: call 1 opened for 75,000 yen, due 2027-01-07
+      2027-01-07 ann: call 2 opened for 35,000 yen, due 2027-01-12
+      2027-01-07 ben: REFUSED to withdraw 1 yen: {below_initial}
+
+      Accounts on 2027-01-07
+      ann: not restricted
+        collateral 150,000 yen, positions 750,000 yen
+        call 1 of 2027-01-05: 75,000 yen left of 75,000 yen, due 2027-01-07
+          forced selling may begin 2027-01-08
+          to meet it, do one of these:
+            deposit 75,000 yen
+            sell 334 x AUTO at 750
+        call 2 of 2027-01-07: 35,000 yen left of 35,000 yen, due 2027-01-12
+          forced selling may begin 2027-01-13
+          to meet it and the older calls, do one of these:
+            deposit 110,000 yen
+            sell 489 x AUTO at 750
+      """)
+  })
+}
+
+test "a close that fails is named by its last close line, whatever follows it" with scenarios {
+  next = each(
+    action_line(6, "ann", :deposit(1)),
+    action_line(5, "ann", :deposit(1)),
+    close_line(6, `"BANK":500`),
+    close_line(4, `"BANK":500`),
+    "",
+    "not JSON",
+  )
+  options = each("", "--on 2027-01-05")
+  with_samples(() => {
+    lines = [
+      action_line(4, "ann", :pledge(lot("BANK", 10_000_000_000_000))),
+      close_line(5, `"BANK":500000`),
+      close_line(5, `"AUTO":1000`),
+      halt_line(5, "CHIP"),
+      next,
+    ]
+    expect run_after_close(lines, options)
+      == rejected("journal line 4: the account of ann would be worth over 10^18 yen")
+  })
+}
