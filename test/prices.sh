@@ -1,0 +1,42 @@
+#!/bin/sh
+# Runs the built program, $PROGRAM, on 61 days of prices for 4,000 securities, for 10,000 clients of
+# five holdings each. The report has to be the same, and come in seconds, however they're written.
+set -eu
+
+cat > policy.json <<'END'
+{"maintenance_ratio": 0.25, "restore_ratio": 0.3, "initial_ratio": 0.4, "days_to_meet": 2,
+ "days_to_forced_selling": 1, "restriction": {"late_calls": 2, "within_days": 365, "lasts_days": 90}}
+END
+
+# Writes the journal with $1 prices to a line. Every price falls by 4 yen a day.
+journal() {
+  awk -v width="$1" 'BEGIN {
+    for (day = 0; day <= 60; day++) {
+      date = sprintf("{\"date\":\"2027-%02d-%02d\",", 1 + day / 21, 1 + day % 21)
+      for (first = 0; first < 4000; first += width) {
+        printf "%s\"close\":{\"S%d\":%d", date, first, 1000 - 4 * day
+        for (s = first + 1; s < first + width; s++) printf ",\"S%d\":%d", s, 1000 - 4 * day
+        print "}}"
+      }
+      if (day == 0) for (c = 0; c < 10000; c++) {
+        act = date "\"client\":\"c" c "\",\"action\":{"
+        print act "\"deposit\":200000}}"
+        for (s = 5 * c; s < 5 * c + 5; s++)
+          print act "\"buy\":{\"symbol\":\"S" s % 4000 "\",\"shares\":100,\"price\":1000}}}"
+      }
+    }
+  }' > journal.jsonl
+}
+
+report() {
+  timeout 30 "$PROGRAM" policy.json journal.jsonl || { echo "no report in 30 s for $1" >&2; exit 1; }
+}
+
+# Everyone is called on each of the last ten days.
+journal 4000
+report "a line a day" > expected
+[ "$(grep -c ' opened for ' expected)" = 100000 ]
+
+journal 1
+report "a line for each price" > out
+cmp out expected
