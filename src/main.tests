@@ -1,4 +1,5 @@
 // These tests run the real main on a simulated machine.
+import random
 import server/scenarios { CommandResult, run_command, write_file }
 import ./margin/actions { Action }
 import ./margin/money { Price }
@@ -788,5 +789,77 @@ test "a close that fails is named by its last close line, whatever follows it" w
     ]
     expect run_after_close(lines, options)
       == rejected("journal line 4: the account of ann would be worth over 10^18 yen")
+  })
+}
+
+const symbols: [Str; 3] = ["AUTO", "BANK", "CHIP"]
+
+fn any_symbol(edit rng: random.Rng) -> Str { symbols[rng.below(symbols.size)] }
+
+// At the highest price, a close would fail if anyone had over 1,111 shares.
+fn any_quote(symbol: Str, edit rng: random.Rng) -> Text {
+  "\"{symbol}\":{[0, 300, 700, 1000, 3000, 900_000_000_000_000][rng.below(6)]}"
+}
+
+fn any_action(edit rng: random.Rng) -> Action {
+  price: Price = if rng.below(2) == 0 { 700 } else { 1000 }
+  order = trade(any_symbol(edit rng), 100 * (1 + rng.below(10)), price)
+  match rng.below(6) {
+    0 => :deposit(100_000)
+    1 => :withdraw(100_000)
+    2 => :pledge(lot("BANK", 300))
+    3 => :sell(order)
+    else => :buy(order)
+  }
+}
+
+// One history, written twice. `plain` has each close in one line, and `split` spreads it over
+// several, among wrong prices, empty closes, blank lines, halts and resumes.
+data Journals { plain: List<Text> = [], split: List<Text> = [] }
+
+fn Journals.add(edit self, line: Str) {
+  @plain.push(line)
+  @split.push(line)
+}
+
+fn Journals.add_close(edit self, day: Int, edit rng: random.Rng) {
+  var quotes = List<Text>()
+  for symbol in symbols {
+    if rng.below(4) == 0 { continue }
+    for _ in 0..rng.below(3) { @split.push(close_line(day, any_quote(symbol, edit rng))) }
+    match rng.below(8) {
+      0 => @add(halt_line(day, any_symbol(edit rng)))
+      1 | 2 => @add(resume_line(day, any_symbol(edit rng)))
+      3 => @split.push("")
+      else => {}
+    }
+
+    quote = "\"{symbol}\":{500 + 50 * rng.below(12)}"
+    quotes.push(quote)
+    @split.push(close_line(day, quote))
+  }
+
+  if quotes.is_empty() or rng.below(4) == 0 { @split.push(close_line(day, "")) }
+  @plain.push(close_line(day, quotes.join(",")))
+}
+
+test "splitting or correcting a close gives the report of one right line" with scenarios {
+  var rng = random.new(each(0..40))
+  var journals = Journals {}
+  for day in 5..15 {
+    if rng.below(2) == 0 { journals.add_close(day, edit rng) }
+    for _ in 0..rng.below(4) {
+      journals.add(action_line(day, ["ann", "ben"][rng.below(2)], any_action(edit rng)))
+      if rng.below(2) == 0 { journals.add_close(day, edit rng) }
+    }
+  }
+
+  cancels = ["false", "true"][rng.below(2)]
+  with_samples(() => {
+    write_file("policy", policy_json.replace("false", cancels))
+    for options in ["", "--sales", "--on 2027-01-08"] {
+      expected = run_after_purchase(journals.plain, options)
+      expect expected.stderr == "" and run_after_purchase(journals.split, options) == expected
+    }
   })
 }

@@ -8,12 +8,17 @@ cat > policy.json <<'END'
  "days_to_forced_selling": 1, "restriction": {"late_calls": 2, "within_days": 365, "lasts_days": 90}}
 END
 
-# Writes the journal with $1 prices to a line. Every price falls by 4 yen a day.
+# Writes the journal with $1 prices to a line. Every price falls by 4 yen a day. Before each line of
+# prices comes each of the further arguments, as a line of that date about its first symbol.
 journal() {
-  awk -v width="$1" 'BEGIN {
+  width=$1
+  shift
+  awk -v width="$width" -v extra="$*" 'BEGIN {
+    extras = split(extra, before, " ")
     for (day = 0; day <= 60; day++) {
       date = sprintf("{\"date\":\"2027-%02d-%02d\",", 1 + day / 21, 1 + day % 21)
       for (first = 0; first < 4000; first += width) {
+        for (at = 1; at <= extras; at++) printf "%s" before[at] "}\n", date, first
         printf "%s\"close\":{\"S%d\":%d", date, first, 1000 - 4 * day
         for (s = first + 1; s < first + width; s++) printf ",\"S%d\":%d", s, 1000 - 4 * day
         print "}}"
@@ -34,9 +39,16 @@ report() {
 
 # Everyone is called on each of the last ten days.
 journal 4000
-report "a line a day" > expected
+report 4000 > expected
 [ "$(grep -c ' opened for ' expected)" = 100000 ]
 
-journal 1
-report "a line for each price" > out
-cmp out expected
+check() {
+  journal "$@"
+  report "$*" > out
+  cmp out expected
+}
+
+check 1
+check 10
+check 1 '"close":{"S%d":1}'
+check 1 '"halt":"S%d"' '"resume":"S%d"'
