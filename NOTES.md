@@ -24,7 +24,8 @@
     smaller.
 11. No purchase or sale of a security is accepted while it's halted.
 12. Halting or resuming changes no client's cash, shares, calls or restriction.
-13. A journal with no halt gives the same report as it did before there were halts.
+13. Splitting a close over consecutive lines, or correcting a price within them, gives the report
+    that one right line would.
 
 ## Other rules
 - A ratio is measured against the market value of the shares bought on margin, with unrealized gains
@@ -76,7 +77,7 @@
   may give it a new one without lifting the halt. A halt moves no deadline, and excuses no lateness.
 - No way or plan sells a security that's halted on the report's date, though a way may pledge it. A
   halted position is still a position, so no way or plan ends a call by repayment while it remains.
-- A close may come on any date, and more than once. A corrected price is treated as a price move.
+- A close may come on any date, and more than once.
 - Entries of one date apply in the order given.
 - A way is enough if it meets the call or ends it. A whole holding with a deposit names the smallest
   deposit that's then enough, and is listed just when that's less than the plain deposit.
@@ -99,4 +100,5 @@
   closing price, a sale can lose the client a yen, and a purchase can gain them one.
 - An action is refused, and a close fails whole, if an amount would be above 10^18 yen.
 - Client names and symbols are compared exactly as they're written.
-- An error in the journal names the journal's line, and no other.
+- An error in the journal names the journal's line, and no other. A line that can't be read ends a
+  close, so if that close fails, its error is the one that's given.

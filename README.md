@@ -60,6 +60,11 @@ and `withdraw` (yen), `pledge` and `release` (`symbol`, `shares`), and `buy`, `s
     {"date":"2027-01-06","halt":"AUTO"}
     {"date":"2027-01-08","resume":"AUTO"}
 
+Close lines of one date, with no client's line between them, are one close. A later price for a
+symbol replaces the earlier one, which opens and cancels nothing. A halt or a resume doesn't separate
+them. **Any client's line does, even a refused one, so a correction after that is a price move,** and
+so is one on a later date. If a close fails, the error names its last close line.
+
 ## The library
 
 It's in src/margin/, and uses no clock or files. It's imported by its path, and isn't a package that
@@ -97,6 +102,8 @@ fn main() {
 An `Outcome` has the action's `credits`, and in `repaid` the calls that it ended by repayment. Those
 are shown as they were just before they ended, so `owed()` is what went unmet. In the account's
 ledger, a call's status is `:open`, or `:met`, `:canceled` or `:repaid` with the date.
+
+Each `book.close` is judged at once, so gather and correct a day's prices before you pass them.
 
 `book.halt(symbol)` and `book.resume(symbol)` start and end a halt, and `book.halted` is the set of
 halted symbols. `book.act` refuses a trade in one with `:halted`.
@@ -223,7 +230,7 @@ above 10^18 yen, or a number of shares that doesn't fit in 64 bits.
 - The whole command: reading the policy and the journal, passing them to the library, and the words
   and numbers that it prints. It's tested by examples, on a year of closes for 10,000 clients, and
   on the plans of an account with 6,000 holdings, with and without halts.
-- That a journal with no halt gives the report that it did before there were halts. The older
-  examples check that.
+- That splitting or correcting a close gives the report of one right line. That's checked on random
+  journals, and on 61 days of prices for 4,000 securities, which have to take seconds.
 
 [NOTES.md](NOTES.md) has the rules that must always hold, and the smaller ones.

@@ -6,7 +6,7 @@ import system
 import time { Date }
 import ./journal { Entry }
 import ./margin/policy { Policy }
-import ./replay { Replay }
+import ./replay { InvalidLine, Replay }
 
 // Replays a journal of prices and client actions, and reports the open margin calls.
 data Options {
@@ -18,31 +18,38 @@ data Options {
 
 Options is cli.Cli { policy as "POLICY", journal as "JOURNAL", on as "--on DATE" }
 
-data InvalidInput { message: Text }
+data InvalidPolicy { reason: Text }
 
 fn read_and_replay(options: Options) -> Replay {
   policy_json = io.read(options.policy.path())
-  policy = json.decode_strict<Policy>(policy_json) catch e {
-    fail InvalidInput { message: "policy: {e}" }
-  }
+  policy = json.decode_strict<Policy>(policy_json) catch e { fail InvalidPolicy { reason: "{e}" } }
 
   var replay = Replay(policy, options.on), line_number = 0
   io.reader_or_stdin(options.journal?.path()).each_line(line => {
     line_number += 1
     if line.trim().is_empty() { return }
-    replay.add(Entry.parse(line)) catch e {
-      fail InvalidInput { message: "journal line {line_number}: {e}" }
+    entry = Entry.parse(line) catch e {
+      replay.finish_close()  // If that fails too, it's the earlier error.
+      fail InvalidLine { line_number, reason: "{e}" }
     }
+
+    replay.add(entry, line_number)
   })
 
+  replay.finish_close()
   replay
+}
+
+fn reject(message: Str) -> u8 {
+  io.report(2, "margin-calls: {system.unquoted_line(message)}")
 }
 
 fn main() -> u8 {
   options = cli.read<Options>("margin-calls") catch e { return cli.report(e) }
   var replay = read_and_replay(options) catch e {
     return match e {
-      InvalidInput(invalid) => io.report(2, "margin-calls: {system.unquoted_line(invalid.message)}")
+      InvalidPolicy(invalid) => reject("policy: {invalid.reason}")
+      InvalidLine(invalid) => reject("journal line {invalid.line_number}: {invalid.reason}")
       io.Error(reason) => io.report(2, "margin-calls: {reason}")
     }
   }

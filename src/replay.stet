@@ -7,6 +7,7 @@ import ./margin/actions { Action }
 import ./margin/book { Book, Problem }
 import ./margin/plans { each_plan }
 import ./margin/policy { Policy }
+import ./margin/portfolio { Prices }
 import ./margin/report { each_statement }
 import ./wording {
   action_text, change_lines, credit_text, halted_text, plan_text, repaid_text, statement_text,
@@ -18,27 +19,53 @@ pub type Replay {
   book: Book,
   report_date: Date?,  // Entries after this are checked, but not applied.
   latest_entry: Date? = none,
+  pending_close: PendingClose? = none,
   log: Text = "",
   pub readonly has_refusals: Bool = false,
 }
+
+// The prices of the close lines so far, which the next line may still add to or correct.
+data PendingClose { prices: Prices, last_line: Int }
+
+pub data InvalidLine { line_number: Int, reason: Text }
 
 pub fn Replay.new(take policy: Policy, report_date: Date?) -> Replay {
   Replay { book: Book(policy, first_date), report_date }
 }
 
-pub fn Replay.add(edit self, entry: Entry) {
-  if @latest_entry is some(latest) and entry.date < latest { fail Problem.date_is_before(latest) }
+// Call `finish_close` after the last entry.
+pub fn Replay.add(edit self, entry: Entry, line_number: Int) {
+  if entry.date != @book.today or entry.event is :action(_, _) { @finish_close() }
+  if @latest_entry is some(latest) and entry.date < latest {
+    fail InvalidLine { line_number, reason: "{Problem.date_is_before(latest)}" }
+  }
+
   @latest_entry = entry.date
   if @report_date is some(last) and entry.date > last { return }
 
-  @book.advance_to(entry.date)
+  @book.advance_to(entry.date) catch _ { panic("the entries are in order") }
   match entry.event {
-    :close(prices) => for notice in @book.close(prices) {
-      for line in change_lines(notice.change) { @note(notice.client, line) }
+    :close(quotes) => {
+      var pending = @pending_close.take() else PendingClose { prices: Map(), last_line: 0 }
+      for symbol, price in quotes { pending.prices[symbol] = price }
+      pending.last_line = line_number
+      @pending_close = pending
     }
     :halt(symbol) => @book.halt(symbol)
     :resume(symbol) => @book.resume(symbol)
     :action(client, action) => @act(client, action)
+  }
+}
+
+// Gives the book the close lines since the last action or change of date, as one close.
+pub fn Replay.finish_close(edit self) {
+  pending = @pending_close.take() else return
+  notices = @book.close(pending.prices) catch problem {
+    fail InvalidLine { line_number: pending.last_line, reason: "{problem}" }
+  }
+
+  for notice in notices {
+    for line in change_lines(notice.change) { @note(notice.client, line) }
   }
 }
 
@@ -64,6 +91,8 @@ pub type Report = accounts | sales
 
 // Prints what happened to the calls, and then every client's statement or plans.
 pub fn Replay.print_report<E>(edit self, report: Report, print: fn([u8]) fails E) {
+  require @pending_close is none
+
   date = @report_date else @latest_entry else return print("The journal is empty.\n")
   @book.advance_to(date) catch _ { panic("no entry after the report's date is applied") }
   print(@log)

@@ -13,7 +13,8 @@ awk 'BEGIN {
 }' > policy.json
 
 # Ann pledges 1,000 shares of each of 3,000 securities, and borrows 1,000,000 yen to buy as many
-# again. Every price then falls from 1,000 to 700, and on by 1 at each close.
+# again. Every price then falls from 1,000 to 700, and on by 1 at each close. A deposit of Ben's
+# keeps each close apart from the next.
 awk 'function act(action) {
   printf "{\"date\":\"2027-01-04\",\"client\":\"ann\",\"action\":{%s}}\n", action
 }
@@ -21,6 +22,7 @@ function close_at(date, price) {
   printf "{\"date\":\"%s\",\"close\":{\"S0000\":%d", date, price
   for (at = 1; at < 3000; at++) printf ",\"S%04d\":%d", at, price
   print "}}"
+  printf "{\"date\":\"%s\",\"client\":\"ben\",\"action\":{\"deposit\":1}}\n", date
 }
 BEGIN {
   close_at("2027-01-04", 1000)
