@@ -173,6 +173,57 @@ test "the lowest price that was paid goes for pledged shares too" with scenarios
   })
 }
 
+test "a sale in a crash leaves nothing to borrow at the old price" with scenarios {
+  with_samples(() => {
+    result = run_after_close([
+      action_line(4, "ann", :deposit(1_000_000)),
+      action_line(4, "ann", :buy(trade("AUTO", 1000, 1000))),
+      action_line(5, "ann", :sell(trade("AUTO", 100, 300))),
+      action_line(5, "ann", :withdraw(570_000)),
+      action_line(5, "ann", :withdraw(192_001)),
+      action_line(5, "ann", :withdraw(192_000)),
+      close_line(5, `"AUTO":300`),
+    ])
+    expect result == printed(1, """
+      2027-01-05 ann: REFUSED to withdraw 570,000 yen: {below_initial}
+      2027-01-05 ann: REFUSED to withdraw 192,001 yen: {below_initial}
+
+      Accounts on 2027-01-05
+      ann: not restricted
+        collateral 108,000 yen, positions 270,000 yen
+      """)
+  })
+}
+
+test "an accepted sale of pledged shares sets a price, until their next close" with scenarios {
+  with_samples(() => {
+    result = run_after_close([
+      action_line(4, "ann", :pledge(lot("BANK", 1100))),
+      action_line(4, "ben", :pledge(lot("BANK", 1000))),
+      action_line(5, "ann", :sell_pledged(trade("BANK", 100, 100))),
+      action_line(5, "ben", :sell_pledged(trade("BANK", 1001, 100))),
+      action_line(5, "ben", :withdraw(400_000)),
+      close_line(5, `"AUTO":1000`),
+      action_line(6, "ann", :withdraw(90_001)),
+      action_line(6, "ann", :withdraw(90_000)),
+      action_line(6, "ann", :release(lot("BANK", 1))),
+      close_line(6, `"BANK":500`),
+      action_line(7, "ann", :withdraw(320_000)),
+    ])
+    expect result == printed(1, """
+      2027-01-05 ben: REFUSED to sell pledged 1,001 x BANK at 100: the account has too few shares
+      2027-01-06 ann: REFUSED to withdraw 90,001 yen: {below_initial}
+      2027-01-06 ann: REFUSED to release 1 x BANK: {below_initial}
+
+      Accounts on 2027-01-07
+      ann: not restricted
+        collateral 0 yen, positions 0 yen
+      ben: not restricted
+        collateral 0 yen, positions 0 yen
+      """)
+  })
+}
+
 // Ann is called for 404,000 yen, and then the price recovers.
 fn fall_and_recovery() -> List<Text> {
   [
