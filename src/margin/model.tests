@@ -20,7 +20,7 @@ pub data Model {
   cash: Int = 0,
   positions: Map<Text, Int> = Map(),
   pledged: Map<Text, Int> = Map(),
-  purchases: List<Trade> = [],  // Each is kept until a close gives its security a price.
+  trades: List<Trade> = [],  // Each is kept until a close gives its security a price.
   debts: List<Debt> = [],
   statuses: List<Status> = [],  // Of every call that the client has had.
   missed: List<Date> = [],
@@ -69,7 +69,7 @@ pub fn Model.next_day(edit self) {
 
 pub fn Model.close(edit self, closing: Map<Text, Price>) -> News? {
   for symbol, price in closing { @prices[symbol] = price.units }
-  @purchases.retain(purchase => not closing.has(purchase.symbol))
+  @trades.retain(trade => not closing.has(trade.symbol))
   shortfall = @missing(@policy.restore_ratio.units)
   if shortfall <= 0 and @policy.recovery_cancels_calls and @debts.size > 0 {
     for debt in @debts { @statuses[debt.number - 1] = :canceled(@today) }
@@ -155,8 +155,8 @@ fn Model.refusal(self, action: Action, take next: Model) -> Refusal? {
 
   if not adds_risk { return none }
   for symbol, edit price in next.prices {
-    for purchase in next.purchases {
-      if purchase.symbol == symbol { price = min(price, purchase.price.units) }
+    for trade in next.trades {
+      if trade.symbol == symbol { price = min(price, trade.price.units) }
     }
   }
 
@@ -176,10 +176,11 @@ fn Model.settle(edit self, action: Action) {
 
   if action is :buy(trade) {
     @cash -= trade.shares * trade.price.units / 10_000
-    @purchases.push(trade)
+    @trades.push(trade)
   }
 
   if action is :sell(trade) | :sell_pledged(trade) {
     @cash += trade.shares * trade.price.units / 10_000
+    @trades.push(trade)
   }
 }

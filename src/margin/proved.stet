@@ -125,9 +125,10 @@ pub type Step =
   | resume(Text)
   | act(client: Text, action: Action)
 
-// The firm lends nothing against a gain that no close has shown. Whatever the back office and the
-// clients do, each purchase, withdrawal or release that's accepted leaves the initial ratio even if
-// every security is worth only the least that the client has paid for it since its last close.
+// The firm lends nothing against a value that the client's own trades belie. Whatever the back
+// office and the clients do, each purchase, withdrawal or release that's accepted leaves the
+// initial ratio even if every security is worth only the least that the client has bought or sold
+// it for since its last close.
 pub fn paper_gain_is_not_lent_on(take book: Book, client: Str, steps: [Step]) -> ProofOnly<Bool> {
   claim result
 
@@ -146,11 +147,13 @@ pub fn paper_gain_is_not_lent_on(take book: Book, client: Str, steps: [Step]) ->
       :act(who, action) => {
         spec paid = account_of(book, client).lowest_paid
         _ = book.act(who, action) catch _ { continue }
-        if who != client or action is not :buy(_) | :withdraw(_) | :release(_) { continue }
-        if action is :buy(trade) and lowest.get(trade.symbol) is some(least) {
+        if who != client { continue }
+        if action is :buy(trade) | :sell(trade) | :sell_pledged(trade)
+            and lowest.get(trade.symbol) is some(least) {
           lowest[trade.symbol] = min(least, trade.price)
         }
 
+        if action is not :buy(_) | :withdraw(_) | :release(_) { continue }
         proof covered_at_higher_prices(
           account_of(book, client).portfolio,
           action,
