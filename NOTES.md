@@ -16,7 +16,8 @@
    allows forced selling.
 7. A client who does what the report says has met or ended the call. So has one whose plan is
    recorded as printed, with nothing in between, unless a step is refused as too large.
-8. Buying below the last close never lets a client borrow against a gain that no close has shown.
+8. No purchase, withdrawal or release values a security above a price at which that client has
+   traded it since its last close.
 9. No call stays open for a client with no positions and no loan, and no action of a client's ends
    an unmet call in any other way.
 10. A plan never sells too much. Nothing follows the step that's enough, and if that's a sale, no
@@ -60,10 +61,11 @@
   stops purchases only.
 - While any call is open, purchases, withdrawals and releases are refused.
 - A purchase, withdrawal or release has to leave the initial ratio with each security at the lowest
-  of its last close and every price that this client has paid for it since, counting the purchase in
-  hand. That price goes for all their shares of it, pledged ones too, until a close gives the
-  security a price. Selling the shares doesn't lift it, and a refused purchase sets none.
-- Calls, credits, ways and a statement's amounts take no account of the prices that were paid.
+  of its last close and every price at which this client has bought or sold it since, counting sales
+  of pledged shares and the purchase in hand. That price goes for all their shares of it, pledged
+  ones too, until a close gives the security a price. Selling out doesn't lift it, and a refused
+  trade sets none.
+- Calls, credits, ways and a statement's amounts take no account of the prices of earlier trades.
 - A withdrawal may borrow from the firm, as far as the initial ratio allows.
 - What's deposited beyond the open calls stays as collateral, and isn't credited to a later call.
 - The library never sells anything. The back office records a forced sale as an ordinary sale.

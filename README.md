@@ -41,7 +41,7 @@ heading, such as `Halted: AUTO, BANK`, names what's halted on that date.
 |-|-|
 | `maintenance_ratio` | If collateral is below this share of the positions at a close, a call opens for whatever part of the shortfall isn't called for yet |
 | `restore_ratio` | The ratio that calls ask for |
-| `initial_ratio` | The ratio that a purchase, withdrawal or release has to leave, with each security at the lowest of its last close and what the client has paid for it since |
+| `initial_ratio` | The ratio that a purchase, withdrawal or release has to leave, with each security at the lowest of its last close and what the client has bought or sold it for since |
 | `collateral_discounts` | The securities that may be pledged. At 0.2, one counts for 80% of its value. Optional |
 | `days_to_meet` | Business days from a call to its due date |
 | `urgent` | A shorter deadline for calls that open below a lower ratio. Optional |
@@ -161,8 +161,9 @@ that span several calls of the library are in [proved.stet](src/margin/proved.st
   policy's span and the restriction hasn't run out. So one whose calls were all on time never is.
 - A restricted client can't buy. A purchase, withdrawal or release is accepted only if no call is
   open and it leaves the initial ratio, with each security at the lowest of its last close and every
-  price that the client has paid for it since. So buying below the close never lets a client borrow
-  against the gain. What was paid stops counting just when a close gives that security a price.
+  price at which the client has bought or sold it since, pledged shares included. So a client who
+  trades below the close can't then borrow at that close. A trade's price stops counting just when a
+  close gives that security another.
 - A deposit, a pledge of a priced and accepted security, or a sale of shares that the client has and
   that aren't halted is refused only if an amount would be too large.
 - A close fails only if an amount would be too large, or a deadline would be after the year 9999.

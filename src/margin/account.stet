@@ -7,14 +7,14 @@ import ./calls {
 }
 import ./money { Yen }
 import ./policy { Deadlines, Policy }
-import ./portfolio { Portfolio, Prices, Valuation, paid_after }
+import ./portfolio { Portfolio, Prices, Valuation, traded_after }
 import ./restrictions { Standing, is_on_time, restricts_on }
 
 pub type Account {
   pub readonly portfolio: Portfolio,
   pub readonly ledger: Ledger,
-  // For each security that the client has bought below its last close, the lowest price they paid.
-  pub readonly lowest_paid: Prices = Map(),
+  // For each security that the client has bought or sold below its last close, the lowest price.
+  pub readonly lowest_traded: Prices = Map(),
 }
   // No call stays open for a client with no positions and no loan.
   claim if @portfolio.positions.is_empty() and @portfolio.cash >= 0 { @ledger.unmet() == 0 }
@@ -59,9 +59,9 @@ internal fn Account.close(
   claim follows_close(old @ledger, @ledger, valuation, today, policy)
   claim tells(result, (old @ledger).calls, @ledger.calls)
   claim identical(@portfolio, old @portfolio)
-  claim forgets_closed(old @lowest_paid, @lowest_paid, closing)
+  claim forgets_closed(old @lowest_traded, @lowest_traded, closing)
 
-  @lowest_paid.retain((symbol, _) => not closing.has(symbol))
+  @lowest_traded.retain((symbol, _) => not closing.has(symbol))
   shortfall = valuation.shortfall(policy.restore_ratio)
   if valuation.is_below(policy.maintenance_ratio) {
     is_urgent = policy.urgent is some(rule) and valuation.is_below(rule.below_ratio)
@@ -74,7 +74,7 @@ internal fn Account.close(
   }
 }
 
-// What was paid for a security counts until a close gives it a price, and no longer.
+// A trade's price counts until a close gives its security another, and no longer.
 pub spec fn forgets_closed(before: Prices, after: Prices, closing: Prices) -> Bool {
   every symbol: Text {
     after.get(symbol) == if closing.has(symbol) { none } else { before.get(symbol) }
@@ -166,9 +166,9 @@ internal fn Account.act(
   before = @portfolio.value(prices, policy)
   after = next.value(prices, policy)
 
-  // At the last close, shares that were bought for less would show a gain to borrow against.
+  // The last close may be well above the client's own trades, and the firm doesn't lend on the gap.
   if not action.meets_calls()
-      and next.value_at_lowest(action, @lowest_paid, prices, policy)
+      and next.value_at_lowest(action, @lowest_traded, prices, policy)
         .is_below(policy.initial_ratio) {
     fail Refusal.below_initial_ratio
   }
@@ -184,8 +184,9 @@ internal fn Account.act(
     earned = max(earned, min(at_own_price, @ledger.owed() - still_missing))
   }
 
-  if action is :buy(trade) and trade.price < prices[trade.symbol] {
-    @lowest_paid[trade.symbol] = min(trade.price, @lowest_paid.get(trade.symbol) else trade.price)
+  if action.trade() is some(trade) and trade.price < prices[trade.symbol] {
+    @lowest_traded[trade.symbol] =
+      min(trade.price, @lowest_traded.get(trade.symbol) else trade.price)
   }
 
   // An account that was repaid already has no open call to look for.
@@ -229,7 +230,7 @@ pub spec fn Account.allows(
     and next.value(prices, policy) returns _
     and {
       is_covered = @ledger.unmet() == 0
-        and next.value_at_lowest(action, @lowest_paid, prices, policy) returns value
+        and next.value_at_lowest(action, @lowest_traded, prices, policy) returns value
         and not value.is_below(policy.initial_ratio)
       match action {
         :deposit(_) | :pledge(_) | :sell(_) | :sell_pledged(_) => true
@@ -254,7 +255,7 @@ pub spec fn follows_action(
   was.portfolio.after(action) returns settled
     and identical(now.portfolio, settled)
     and every symbol: Text {
-      now.lowest_paid.get(symbol) == paid_after(symbol, action, was.lowest_paid, prices)
+      now.lowest_traded.get(symbol) == traded_after(symbol, action, was.lowest_traded, prices)
     }
     and was.portfolio.value(prices, policy) returns before
     and now.portfolio.value(prices, policy) returns after

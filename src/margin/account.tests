@@ -123,16 +123,17 @@ test "shares that have fallen since the close don't pay for themselves" {
   expect account.act_at(4, 1000, :buy(trade("AUTO", 1000, 500))) fails :below_initial_ratio
 }
 
-test "a price that was paid outlasts the shares, and a price that a sale fetched doesn't count" {
+test "the lower of what was paid and what a sale fetched outlasts the shares" {
+  // A sale at 100 leaves 98,400 yen in cash, and 60% of 100 shares at 100 may be borrowed. One at
+  // 950 leaves 100,100 yen, and the shares count at the 900 that was paid.
+  (fetched, most): (Price, Int) = each((100, 104_400), (950, 154_100))
   var account = Account()
   _ = account.act_at(4, 1000, :deposit(200_000))
   _ = account.act_at(4, 1000, :buy(trade("AUTO", 2, 900)))
-  _ = account.act_at(4, 1000, :sell(trade("AUTO", 2, 100)))
+  _ = account.act_at(4, 1000, :sell(trade("AUTO", 2, fetched)))
   _ = account.act_at(4, 1000, :buy(trade("AUTO", 100, 1000)))
-
-  // There's 98,400 yen in cash, and 60% of 100 shares at 900 may be borrowed.
-  expect account.act_at(4, 1000, :withdraw(152_401)) fails :below_initial_ratio
-  _ = account.act_at(4, 1000, :withdraw(152_400))
+  expect account.act_at(4, 1000, :withdraw(most + 1)) fails :below_initial_ratio
+  _ = account.act_at(4, 1000, :withdraw(most))
 }
 
 test "a purchase above the last close is valued at that close" {

@@ -24,6 +24,14 @@ pub fn Action.meets_calls(self) -> Bool {
   }
 }
 
+// The purchase or the sale, if the action is one.
+pub fn Action.trade(self) -> read Trade? {
+  match self {
+    :buy(trade) | :sell(trade) | :sell_pledged(trade) => trade
+    :deposit(_) | :withdraw(_) | :pledge(_) | :release(_) => none
+  }
+}
+
 // The action is a purchase or a sale of one of these securities.
 pub spec fn trades_any(action: Action, symbols: Set<Text>) -> Bool {
   match action {

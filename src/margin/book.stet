@@ -104,7 +104,7 @@ pub fn Book.close(edit self, closing: Prices) -> List<Notice> {
         and identical(now.portfolio, was.portfolio)
         and was.portfolio.value(@prices, @policy) returns value
         and follows_close(was.ledger, now.ledger, value, @today, @policy)
-        and forgets_closed(was.lowest_paid, now.lowest_paid, closing)
+        and forgets_closed(was.lowest_traded, now.lowest_traded, closing)
     }
   }
 
@@ -135,7 +135,7 @@ pub fn Book.close(edit self, closing: Prices) -> List<Notice> {
     }
 
     invariant every i in 0..at {
-      forgets_closed(before.value_at(i).lowest_paid, @accounts.value_at(i).lowest_paid, closing)
+      forgets_closed(before.value_at(i).lowest_traded, @accounts.value_at(i).lowest_traded, closing)
     }
 
     invariant every i in 0..before.size {
@@ -247,9 +247,7 @@ pub fn Book.act(edit self, client: Str, action: Action) -> Outcome {
     if was.standing(@today, @policy).is_restricted() { fails }
   }
 
-  if action is :buy(trade) | :sell(trade) | :sell_pledged(trade) and @halted.has(trade.symbol) {
-    fail Refusal.halted
-  }
+  if action.trade() is some(trade) and @halted.has(trade.symbol) { fail Refusal.halted }
 
   if edit @accounts.get(client) is some(account) {
     return account.act(action, @today, @prices, @policy)

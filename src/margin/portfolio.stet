@@ -129,37 +129,37 @@ pub fn Portfolio.value_at_trade(self, trade: Trade, prices: Prices, policy: Poli
   @value_by(policy, symbol => if symbol == trade.symbol { trade.price } else { prices.get(symbol) })
 }
 
-// The lowest price below the last close that will have been paid for a security after the action.
-pub spec fn paid_after(symbol: Str, action: Action, paid: Prices, prices: Prices) -> Price? {
-  if action is :buy(trade)
+// The lowest price below the last close at which a security will have been traded after the action.
+pub spec fn traded_after(symbol: Str, action: Action, traded: Prices, prices: Prices) -> Price? {
+  if action is :buy(trade) | :sell(trade) | :sell_pledged(trade)
       and trade.symbol == symbol
       and trade.price < (prices.get(symbol) else 0) {
-    min(trade.price, paid.get(symbol) else trade.price)
+    min(trade.price, traded.get(symbol) else trade.price)
   } else {
-    paid.get(symbol)
+    traded.get(symbol)
   }
 }
 
-pub spec fn lowest_price(symbol: Str, action: Action, paid: Prices, prices: Prices) -> Price {
+pub spec fn lowest_price(symbol: Str, action: Action, traded: Prices, prices: Prices) -> Price {
   last = prices.get(symbol) else 0
-  min(last, paid_after(symbol, action, paid, prices) else last)
+  min(last, traded_after(symbol, action, traded, prices) else last)
 }
 
-// The value if no security were above its price in `paid`, or what the action would pay for it.
+// The value if no security were above its price in `traded`, or the price of the action.
 pub fn Portfolio.value_at_lowest(
   self,
   action: Action,
-  paid: Prices,
+  traded: Prices,
   prices: Prices,
   policy: Policy,
 ) -> Valuation {
   claim if succeeds {
     result.cash == @cash
       and result.positions == @positions.entry_list()
-        .sum(each => yen_for(each.value, lowest_price(each.key, action, paid, prices)))
+        .sum(each => yen_for(each.value, lowest_price(each.key, action, traded, prices)))
       and result.pledged == @pledged.entry_list().sum(
         each => after_discount(
-          yen_for(each.value, lowest_price(each.key, action, paid, prices)),
+          yen_for(each.value, lowest_price(each.key, action, traded, prices)),
           policy.collateral_discounts.get(each.key) else 1,
         )
       )
@@ -169,8 +169,11 @@ pub fn Portfolio.value_at_lowest(
 
   @value_by(policy, symbol => {
     var lowest = try prices.get(symbol)
-    if paid.get(symbol) is some(price) { lowest = min(lowest, price) }
-    if action is :buy(trade) and trade.symbol == symbol { lowest = min(lowest, trade.price) }
+    if traded.get(symbol) is some(price) { lowest = min(lowest, price) }
+    if action.trade() is some(trade) and trade.symbol == symbol {
+      lowest = min(lowest, trade.price)
+    }
+
     lowest
   })
 }
@@ -421,7 +424,7 @@ pub proof fn lower_prices_leave_more_missing(
 pub proof fn covered_at_higher_prices(
   portfolio: Portfolio,
   action: Action,
-  paid: Prices,
+  traded: Prices,
   market: Prices,
   prices: Prices,
   policy: Policy,
@@ -429,13 +432,13 @@ pub proof fn covered_at_higher_prices(
   require portfolio.is_priced(prices, policy), portfolio.is_within_limit(prices, policy)
   require every symbol: Text {
     market.has(symbol) == prices.has(symbol)
-      and lowest_price(symbol, action, paid, prices)
+      and lowest_price(symbol, action, traded, prices)
         <= (market.get(symbol) else 0)
         <= (prices.get(symbol) else 0)
   }
 
   claim portfolio.is_priced(market, policy), portfolio.is_within_limit(market, policy)
-  claim if portfolio.value_at_lowest(action, paid, prices, policy) returns low
+  claim if portfolio.value_at_lowest(action, traded, prices, policy) returns low
       and portfolio.value(market, policy) returns high
       and not low.is_below(policy.initial_ratio) {
     not high.is_below(policy.initial_ratio)
@@ -444,7 +447,7 @@ pub proof fn covered_at_higher_prices(
   prove positions_value(portfolio.positions, market) <= positions_value(portfolio.positions, prices)
   prove pledges_value(portfolio.pledged, market, policy)
     <= pledges_value(portfolio.pledged, prices, policy)
-  prove if portfolio.value_at_lowest(action, paid, prices, policy) returns low {
+  prove if portfolio.value_at_lowest(action, traded, prices, policy) returns low {
     low.positions <= positions_value(portfolio.positions, market)
       and low.pledged <= pledges_value(portfolio.pledged, market, policy)
   }
