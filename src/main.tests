@@ -759,6 +759,90 @@ test "a halt is no event, and is dated and checked like any line" with scenarios
   })
 }
 
+// Ann owes 600,001 yen, is called for 280,001, and holds a worthless share that's then halted.
+fn with_halted_chip() -> List<Text> {
+  [
+    close_line(4, `"CHIP":1`),
+    action_line(4, "ann", :pledge(lot("BANK", 100))),
+    action_line(4, "ann", :buy(trade("CHIP", 1, 1))),
+    close_line(5, `"AUTO":400,"CHIP":0`),
+    close_line(6, `"AUTO":700`),
+    halt_line(6, "CHIP"),
+  ]
+}
+
+test "a sale that repays the loan ends the call, though a halted position remains" with scenarios {
+  with_samples(() => {
+    lines = with_halted_chip() + [action_line(6, "ann", :sell(trade("AUTO", 1000, 700)))]
+    expect run_after_purchase(lines, "--on 2027-01-08") == printed(0, """
+      2027-01-05 ann: call 1 opened for 280,001 yen, due 2027-01-06
+      2027-01-06 ann: sell 1,000 x AUTO at 700: 210,000 yen to call 1 (70,001 yen left)
+      2027-01-06 ann: call 1 ended by repayment, with 70,001 yen unmet
+
+      Accounts on 2027-01-08
+      Halted: CHIP
+      ann: not restricted
+        collateral 139,999 yen, positions 0 yen
+      """)
+  })
+}
+
+test "a loan of one yen keeps a call open, and the ways need only repay it" with scenarios {
+  with_samples(() => {
+    lines = with_halted_chip() + [action_line(6, "ann", :sell(trade("AUTO", 800, 750)))]
+    expect run_after_purchase(lines, "--on 2027-01-08") == printed(0, """
+      2027-01-05 ann: call 1 opened for 280,001 yen, due 2027-01-06
+      2027-01-06 ann: sell 800 x AUTO at 750: 208,000 yen to call 1 (72,001 yen left)
+
+      Accounts on 2027-01-08
+      Halted: CHIP
+      ann: RESTRICTED while a call is overdue
+        collateral 179,999 yen, positions 140,000 yen
+        recent late calls: 1
+        call 1 of 2027-01-05: 72,001 yen left of 280,001 yen, due 2027-01-06, OVERDUE
+          forced selling ALLOWED since 2027-01-07
+          to meet it, do one of these:
+            deposit 1 yen
+            pledge 181 x BANK
+            sell 1 x AUTO at 700
+            sell pledged 1 x BANK at 500
+      """)
+  })
+}
+
+test "past a halted position, a plan or a deposit need only repay the loan" with scenarios {
+  with_samples(() => {
+    add_to_policy(`"board_lot": 100`)
+    lines = [
+      close_line(4, `"AUTO":1000,"BANK":500,"CHIP":100`),
+      action_line(4, "ann", :pledge(lot("BANK", 1100))),
+      action_line(4, "ann", :buy(trade("AUTO", 1000, 1000))),
+      action_line(4, "ann", :buy(trade("CHIP", 100, 100))),
+      action_line(4, "ben", :pledge(lot("BANK", 1100))),
+      action_line(4, "ben", :buy(trade("AUTO", 1000, 1000))),
+      action_line(4, "ben", :buy(trade("CHIP", 100, 100))),
+      close_line(5, `"AUTO":200`),
+      close_line(6, `"AUTO":900`),
+      halt_line(6, "CHIP"),
+      action_line(6, "ben", :sell(trade("AUTO", 1000, 900))),
+      action_line(7, "ben", :deposit(110_000)),
+    ]
+    expect run_journal(lines, "--sales") == printed(0, """
+      2027-01-05 ann: call 1 opened for 423,000 yen, due 2027-01-06
+      2027-01-05 ben: call 1 opened for 423,000 yen, due 2027-01-06
+      2027-01-06 ben: sell 1,000 x AUTO at 900: 270,000 yen to call 1 (153,000 yen left)
+      2027-01-07 ben: deposit 110,000 yen: 110,000 yen to call 1 (43,000 yen left)
+      2027-01-07 ben: call 1 ended by repayment, with 43,000 yen unmet
+
+      Sales on 2027-01-07
+      Halted: CHIP
+      ann: FORCED sales for 423,000 yen, through call 1
+        sell 1,000 x AUTO at 900
+        sell pledged 300 x BANK at 500
+      """)
+  })
+}
+
 test "a corrected close, or a day's prices in two lines, opens no call" with scenarios {
   with_samples(() => {
     lines = [
