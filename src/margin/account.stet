@@ -16,8 +16,8 @@ pub type Account {
   // For each security that the client has bought or sold below its last close, the lowest price.
   pub readonly lowest_traded: Prices = Map(),
 }
-  // No call stays open for a client with no positions and no loan.
-  claim if @portfolio.positions.is_empty() and @portfolio.cash >= 0 { @ledger.unmet() == 0 }
+  // No call stays open for a client with no loan.
+  claim if @portfolio.cash >= 0 { @ledger.unmet() == 0 }
 
 // What a close did. Canceled calls are shown as they were just before it.
 pub type Change = opened(Call) | canceled(List<Call>)

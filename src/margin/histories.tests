@@ -195,10 +195,18 @@ test "a book agrees with the model" {
   })
 }
 
-test "a client with no positions and no loan has no open call" {
+test "a client with no loan has no open call" {
   run_history(each(Market.all), each(0..30), (_, found, model) => {
-    if model.positions.all((_, shares) => shares == 0) and model.cash >= 0 {
-      expect found.open_calls.is_empty()
+    if model.cash >= 0 { expect found.open_calls.is_empty() }
+  })
+}
+
+test "no way or plan goes on once the loan is repaid" {
+  run_history(each(Market.all), each(0..30), (book, found, _) => {
+    ways = found.open_calls.flat_map(open => open.ways)
+    for steps in ways + plans_for(book, found.client).map(plan => plan.steps) {
+      short = after_following(book, found.client, just_short(steps, book.policy))
+      expect short.accounts[found.client].portfolio.cash < 0
     }
   })
 }

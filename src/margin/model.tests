@@ -114,9 +114,7 @@ pub fn Model.act(edit self, action: Action) -> Receipt {
   }
 
   var repaid = List<Debt>()
-  if action is :deposit(_) | :sell(_) | :sell_pledged(_)
-      and next.positions.values().sum() == 0
-      and next.cash >= 0 {
+  if action is :deposit(_) | :sell(_) | :sell_pledged(_) and next.cash >= 0 {
     repaid = replace(edit next.debts, [])
     for debt in repaid { next.statuses[debt.number - 1] = :repaid(@today) }
   }
