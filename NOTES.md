@@ -1,10 +1,7 @@
 # Notes
 
 ## Open questions
-- Should a plan sell pledged shares while a halted position remains? A plan can't include a sale
-  that would be refused (rule 7), so today it passes over the halted holding, and goes on to the
-  pledged shares and then to a deposit. A forced plan can thus sell collateral that the client would
-  have kept, had it waited for trading to resume.
+None.
 
 ## Rules that must always hold
 1. The same shortfall is never demanded twice.
@@ -18,8 +15,8 @@
    recorded as printed, with nothing in between, unless a step is refused as too large.
 8. No purchase, withdrawal or release values a security above a price at which that client has
    traded it since its last close.
-9. No call stays open for a client with no positions and no loan, and no action of a client's ends
-   an unmet call in any other way.
+9. No call stays open for a client with no loan, and no action of a client's ends an unmet call in
+   any other way.
 10. A plan never sells too much. Nothing follows the step that's enough, and if that's a sale, no
     fewer lots would do. But a sale isn't dropped merely because it leaves the final deposit no
     smaller.
@@ -54,9 +51,9 @@
 - The library is imported by its path, and isn't a package for `stet add`.
 - A call may be met until the end of its due date. From the next calendar day it's overdue, and it
   counts as late even if it's then met, canceled or ended by repayment.
-- A deposit or a sale that leaves no positions, and cash of zero or more, is credited as usual. Then
-  every call that's still open ends that day, with no further credit, under every policy. A position
-  counts even if it's worthless, and pledged shares don't.
+- A deposit or a sale that leaves cash of zero or more is credited as usual. Then every call that's
+  still open ends that day, with no further credit, under every policy. That's so whatever positions
+  remain, halted or not.
 - A client is restricted while any call is overdue, as well as for repeated lateness. A restriction
   stops purchases only.
 - While any call is open, purchases, withdrawals and releases are refused.
@@ -77,12 +74,14 @@
 - A halt is given as the reason for a refusal before any other.
 - A halted security can be pledged and released. It counts at its last closing price, and a close
   may give it a new one without lifting the halt. A halt moves no deadline, and excuses no lateness.
-- No way or plan sells a security that's halted on the report's date, though a way may pledge it. A
-  halted position is still a position, so no way or plan ends a call by repayment while it remains.
+- No way or plan sells a security that's halted on the report's date, though a way may pledge it.
+  While there's a loan, a plan passes over a halted position, and goes on to pledged shares and then
+  a deposit.
 - A close may come on any date, and more than once.
 - Entries of one date apply in the order given.
-- A way is enough if it meets the call or ends it. A whole holding with a deposit names the smallest
-  deposit that's then enough, and is listed just when that's less than the plain deposit.
+- A way or a plan is enough if it meets the call or repays the loan. A whole holding with a deposit
+  names the smallest deposit that's then enough, and is listed just when that's less than the plain
+  deposit.
 - Ways and plans assume the last closing prices. Suggested pledges count single shares, and the
   journal takes any number of shares, whatever the board lot.
 - A plan sells positions first, and pledged shares only once no position that can be sold is left,

@@ -25,8 +25,8 @@ The exit code is 1 if an action was refused (the rest still run), 2 for input th
 A client's *positions* are the shares bought on margin. Their *collateral* is their cash, which is
 negative for a loan, plus the market value of their positions, plus their pledged securities after
 discounts. The *shortfall* is the collateral that's missing at the restore ratio. A deposit, pledge
-or sale is credited with what it takes off the shortfall. If a deposit or a sale leaves no positions
-and no loan, the calls that are still open end by *repayment*.
+or sale is credited with what it takes off the shortfall. If a deposit or a sale leaves no loan, the
+calls that are still open end by *repayment*, whatever positions remain.
 
 A *plan* is a list of sales at the last closing prices that meets or ends one call and every older
 one. It ends with a deposit if selling all it can isn't enough. A *forced* plan goes through the
@@ -149,7 +149,7 @@ that span several calls of the library are in [proved.stet](src/margin/proved.st
   cash and shares that it names.
 
 **Repayment**
-- No call is ever open for a client with no positions and no loan.
+- No call is ever open for a client with no loan.
 - A deposit or a sale that leaves a client so is credited as any other is. Then each call that's
   still open is marked as repaid, with no further credit, and the outcome lists just those, oldest
   first. No action ends an unmet call in any other way.

@@ -285,7 +285,7 @@ test "the loan's last yen ends every call, and only an overdue one is late" with
   })
 }
 
-test "selling the only position is offered with no deposit, if it repays the loan" with scenarios {
+test "a sale is offered with no deposit, and no more shares than repay the loan" with scenarios {
   with_samples(() => {
     expect run_after_close(fall_and_recovery()) == printed(0, """
       2027-01-05 ann: call 1 opened for 404,000 yen, due 2027-01-06
@@ -297,7 +297,7 @@ test "selling the only position is offered with no deposit, if it repays the loa
           forced selling may begin 2027-01-07
           to meet it, do one of these:
             deposit 404,000 yen
-            sell 1,000 x AUTO at 1,000
+            sell 600 x AUTO at 1,000
       """)
   })
 }
@@ -542,7 +542,7 @@ test "a plan stops once it has repaid the loan" with scenarios {
 
       Sales on 2027-01-07
       ann: FORCED sales for 404,000 yen, through call 1
-        sell 1,000 x AUTO at 880
+        sell 800 x AUTO at 880
       ben: FORCED sales for 404,000 yen, through call 1
         sell 1,000 x AUTO at 880
         sell pledged 300 x BANK at 500

@@ -129,7 +129,7 @@ pub spec fn tells(change: Change?, before: [Call], after: [Call]) -> Bool {
 
 // Takes an action, and credits the calls with what it took off the shortfall. So whatever is
 // credited is no longer missing, and the next close can't demand it again. If the action leaves no
-// positions and no loan, there's nothing left to secure, and the calls that are still open end.
+// loan, there's nothing left to secure, and the calls that are still open end.
 internal fn Account.act(
   edit self,
   action: Action,

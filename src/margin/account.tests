@@ -143,27 +143,35 @@ test "a purchase above the last close is valued at that close" {
   _ = account.act_at(4, 1000, :buy(trade("AUTO", 1, 1099)))
 }
 
-// Still owes 54,000 yen of a call, though there's no loan and just one share.
-fn left_with_one_share() -> Account {
+// Still owes 189,000 yen of a call, though the loan is down to 700 yen.
+fn left_with_small_loan() -> Account {
   var account = invested()
   account.close_at(4, 280)
   _ = account.act_at(5, 1000, :deposit(50_300))
-  _ = account.act_at(5, 1000, :sell(trade("AUTO", 999, 1000)))
+  _ = account.act_at(5, 1000, :sell(trade("AUTO", 549, 1000)))
   account
 }
 
-test "a call stays open while there's any position, even a worthless one and with no loan" {
-  var account = left_with_one_share()
-  account.close_at(5, 0)
-  _ = account.act_at(6, 0, :deposit(1))
-  expect account.portfolio.cash > 0 and account.ledger.owed() == 53_999
+test "a call stays open until the loan's last yen, and then ends whatever positions remain" {
+  var account = left_with_small_loan()
+  _ = account.act_at(6, 1000, :deposit(699))
+  expect account.ledger.owed() == 188_301
+  expect account.act_at(6, 1000, :deposit(1)) == [1]
+  expect account.ledger.calls.map(call => call.status) == [:repaid(january(6))]
+  account.close_at(6, 0)
+  expect account.ledger.owed() == 0
 }
 
 test "a sale that earns no credit can end a call by repayment, under any policy" {
-  var account = left_with_one_share()
-  policy = each(sample_policy, forgiving)
-  outcome = account.act(:sell(trade("AUTO", 1, 0)), january(6), auto_at(0), policy)
-  expect outcome.credits.is_empty() and outcome.repaid.map(call => call.owed()) == [54_000]
+  var account = left_with_small_loan()
+  policy = Policy {
+    ..each(sample_policy, forgiving),
+    collateral_discounts: Map.of_pairs([("BANK", 0)]),
+  }
+
+  _ = account.act(:pledge(lot("BANK", 2)), january(6), auto_at(1000), policy)
+  outcome = account.act(:sell_pledged(trade("BANK", 2, 500)), january(6), auto_at(1000), policy)
+  expect outcome.credits.is_empty() and outcome.repaid.map(call => call.owed()) == [188_000]
   expect account.ledger.calls.map(call => (call.credited, call.status))
-    == [(350_000, :repaid(january(6)))]
+    == [(216_000, :repaid(january(6)))]
 }

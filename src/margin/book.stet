@@ -220,14 +220,12 @@ pub fn Book.act(edit self, client: Str, action: Action) -> Outcome {
       }
   }
 
-  // Only a deposit or a sale that leaves no positions and no loan ends a call that isn't met.
+  // Only a deposit or a sale that leaves no loan ends a call that isn't met.
   claim every at, was in was_or_new.ledger.calls {
     @accounts.get(client) is some(account)
       and account.ledger.calls.get(at) is some(now)
       and if now.status != was.status and now.credited < now.demanded {
-        action is :deposit(_) | :sell(_) | :sell_pledged(_)
-          and account.portfolio.positions.is_empty()
-          and account.portfolio.cash >= 0
+        action is :deposit(_) | :sell(_) | :sell_pledged(_) and account.portfolio.cash >= 0
       }
   }
 

@@ -9,7 +9,7 @@ pub type Status =
   | open
   | met(Date)
   | canceled(Date)  // By a recovery in prices.
-  | repaid(Date)    // Unmet, but the client was left with no positions and no loan.
+  | repaid(Date)    // Unmet, but the client was left with no loan.
 
 pub data Call {
   number: Int,  // A client's calls are numbered from 1.

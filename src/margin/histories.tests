@@ -245,7 +245,7 @@ test "each reported way meets or ends its call, with nothing to spare and no sec
       for way in open.ways {
         done = after_following(book, found.client, way)
         account = done.accounts[found.client]
-        is_repaid = account.portfolio.positions.is_empty() and account.portfolio.cash >= 0
+        is_repaid = account.portfolio.cash >= 0
         call = account.ledger.calls[at]
         expect call.status
           == if is_repaid and call.credited < call.demanded {

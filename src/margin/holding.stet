@@ -12,41 +12,27 @@ internal data Holding {
   board_lot: PositiveShares,
   base: Yen,
   ratio: Ratio,
-  cash: Int,               // The client's, before the sale.
-  closes_out_at: Shares?,  // Selling this many or more leaves the client with no positions.
+  cash: Int,  // The client's, before the sale.
 }
 
 // `total` is the value of all the client's positions.
-internal fn Holding.position(
-  take whole: Trade,
-  total: Yen,
-  is_only_one: Bool,
-  cash: Int,
-  policy: Policy,
-) -> Holding {
+internal fn Holding.position(take whole: Trade, total: Yen, cash: Int, policy: Policy) -> Holding {
   Holding {
     whole,
     board_lot: policy.board_lot_of(whole.symbol),
     base: total,
     ratio: policy.restore_ratio,
     cash,
-    closes_out_at: if is_only_one { whole.shares } else { none },
   }
 }
 
-internal fn Holding.pledged(
-  take whole: Trade,
-  has_positions: Bool,
-  cash: Int,
-  policy: Policy,
-) -> Holding {
+internal fn Holding.pledged(take whole: Trade, cash: Int, policy: Policy) -> Holding {
   Holding {
     whole,
     board_lot: policy.board_lot_of(whole.symbol),
     base: value_of(whole.shares, whole.price),
     ratio: policy.collateral_discounts[whole.symbol],
     cash,
-    closes_out_at: if has_positions { none } else { 0 },
   }
 }
 
@@ -66,12 +52,10 @@ internal fn least_sale(needed: PositiveYen, holding: Holding) -> Trade {
   var too_few = 0, enough = whole.shares
   while enough - too_few > 1 {
     invariant 0 <= too_few < enough <= whole.shares and holding.frees(too_few) < needed
-    invariant if holding.closes_out_at is some(least) and too_few >= least {
-      holding.cash + yen_for(too_few, whole.price) < 0
-    }
+    invariant holding.cash + yen_for(too_few, whole.price) < 0
 
     middle = too_few + (enough - too_few) / 2
-    if holding.freed(middle) >= needed or (holding.loan_after(middle) is some(loan) and loan <= 0) {
+    if holding.freed(middle) >= needed or holding.loan_after(middle) <= 0 {
       enough = middle
     } else {
       too_few = middle
@@ -110,14 +94,10 @@ fn Holding.round_up(self, shares: PositiveShares) -> PositiveShares {
 internal fn Holding.rest(self, sold: Shares, needed: PositiveYen) -> Int {
   claim result == @leaves(sold, needed)
 
-  to_meet = needed - @credit(sold)
-  min(to_meet, @loan_after(sold) else to_meet)
+  min(needed - @credit(sold), @loan_after(sold))
 }
 
-// It's none if the sale would leave a position, since repaying the loan then ends no call.
-fn Holding.loan_after(self, sold: Shares) -> Int? {
-  if sold >= try @closes_out_at { -@cash - value_of(sold, @whole.price) } else { none }
-}
+fn Holding.loan_after(self, sold: Shares) -> Int { -@cash - value_of(sold, @whole.price) }
 
 // Predicts what `Account.act` will credit, without valuing every holding for each try. It's what's
 // freed, or a yen less where the proceeds round down to less than the value that's given up.
@@ -153,11 +133,7 @@ internal spec fn Holding.needs_at_least(self, sold: Int, needed: Int) -> Bool {
 }
 
 internal spec fn Holding.leaves(self, sold: Int, needed: Int) -> Int {
-  if @closes_out_at is some(enough) and sold >= enough {
-    min(needed - @earns(sold), -@cash - yen_for(sold, @whole.price))
-  } else {
-    needed - @earns(sold)
-  }
+  min(needed - @earns(sold), -@cash - yen_for(sold, @whole.price))
 }
 
 internal spec fn Holding.earns(self, sold: Int) -> Int {

@@ -16,11 +16,11 @@ pub data Portfolio {
   pledged: Holdings = Map(),    // Deposited as collateral.
 }
 
-// Whether the client has no positions and no loan. Pledged shares don't matter.
+// Whether the client has no loan, whatever they hold.
 pub fn Portfolio.is_repaid(self) -> Bool {
-  claim result == (@positions.size == 0 and @cash >= 0)
+  claim result == (@cash >= 0)
 
-  @positions.is_empty() and @cash >= 0
+  @cash >= 0
 }
 
 // `pledged` is after discounts.
@@ -230,10 +230,6 @@ pub fn Portfolio.after(self, action: Action) -> Portfolio {
     }
   }
 
-  claim if succeeds {
-    result.positions.is_empty() == @has_no_positions_after(action)
-  }
-
   var next = self
   match action {
     :deposit(yen) => next.add_cash(yen)
@@ -255,14 +251,6 @@ pub fn Portfolio.after(self, action: Action) -> Portfolio {
   }
 
   next
-}
-
-pub spec fn Portfolio.has_no_positions_after(self, action: Action) -> Bool {
-  match action {
-    :buy(_) => false
-    :sell(trade) => @positions.size == 1 and trade.shares == held(@positions, trade.symbol)
-    else => @positions.size == 0
-  }
 }
 
 // The client has the shares that the action takes, and no amount gets too large.

@@ -119,7 +119,6 @@ internal fn steps_to_meet(
     needed,
     cash: portfolio.cash,
     halted: proof_only(halted),
-    halted_positions: portfolio.positions.size - positions.size,
     positions,
     positions_value: valuation.positions,
     pledged,
@@ -142,8 +141,7 @@ internal fn steps_to_meet(
     steps.push(left.sell_out(turn.largest, prices, policy))
   }
 
-  steps
-    + [:deposit(if left.halted_positions > 0 { left.needed } else { min(left.needed, -left.cash) })]
+  steps + [:deposit(min(left.needed, -left.cash))]
 }
 
 fn for_sale(holdings: Holdings, halted: Set<Text>) -> Holdings {
@@ -174,29 +172,24 @@ fn turns_of(holdings: Holdings, prices: Prices, ratio_of: fn(Str) -> Ratio) -> L
   turns.reversed()
 }
 
-// What's still needed, and what the client would still have, after the steps so far. It isn't a
-// Portfolio, since a plan goes on past a sale that would be refused for leaving too much cash.
+// What's still needed, and what the client would still have, after the steps so far.
 data Remainder {
   needed: PositiveYen,
   cash: Int,
   halted: ProofOnly<Set<Text>>,
-  halted_positions: Size,  // While there are any, repaying the loan ends no call.
-  positions: Holdings,     // Just those that can be sold.
-  positions_value: Yen,    // Of the halted ones too.
-  pledged: Holdings,       // Just those that can be sold.
+  positions: Holdings,   // Just those that can be sold.
+  positions_value: Yen,  // Of the halted ones too.
+  pledged: Holdings,     // Just those that can be sold.
 }
 
 spec fn Remainder.is_sound(self, prices: Prices) -> Bool {
-  positions_value(@positions, prices) <= @positions_value
-    and (@positions.size + @halted_positions > 0 or @cash < 0)
-    and every symbol: Text {
-      if @halted.has(symbol) { not @positions.has(symbol) and not @pledged.has(symbol) }
-    }
+  positions_value(@positions, prices) <= @positions_value and @cash < 0 and every symbol: Text {
+    if @halted.has(symbol) { not @positions.has(symbol) and not @pledged.has(symbol) }
+  }
 }
 
 spec fn Remainder.matches(self, portfolio: Portfolio, prices: Prices) -> Bool {
   @cash == portfolio.cash
-    and @positions.size + @halted_positions == portfolio.positions.size
     and @positions_value == positions_value(portfolio.positions, prices)
     and every symbol: Text {
       if not @halted.has(symbol) {
@@ -218,10 +211,9 @@ fn Remainder.sale(self, take trade: Trade) -> Action {
 fn Remainder.holding(self, symbol: Str, prices: Prices, policy: Policy) -> Holding {
   whole = Trade { symbol, shares: @in_turn()[symbol], price: prices[symbol] }
   if @positions.is_empty() {
-    Holding.pledged(whole, has_positions: @halted_positions > 0, @cash, policy)
+    Holding.pledged(whole, @cash, policy)
   } else {
-    is_only_one = @positions.size + @halted_positions == 1
-    Holding.position(whole, @positions_value, is_only_one, @cash, policy)
+    Holding.position(whole, @positions_value, @cash, policy)
   }
 }
 

@@ -60,9 +60,9 @@ test "a smaller pledged holding can be enough where the largest isn't" {
     == [sell_pledged("BANK", 100)]
 }
 
-test "a sale that repays the loan is enough once it leaves no positions" {
+test "a sale that repays the loan is enough, whatever positions it leaves" {
   expect steps_for(900_000, -100, [("AUTO", 250), ("DUST", 300)], [("BANK", 100)])
-    == [sell("AUTO", 250), sell("DUST", 300)]
+    == [sell("AUTO", 100)]
   expect steps_for(900_000, -110_001, [("AUTO", 100)], [("BOND", 1000), ("BANK", 10)])
     == [sell("AUTO", 100), sell_pledged("BOND", 200)]
 }
@@ -74,9 +74,9 @@ test "if everything isn't enough, it's all sold, and the least deposit that's th
   expect steps_for(31_000, -40_000, []) == [:deposit(31_000)]
 }
 
-test "a plan goes on past a sale that would leave too much cash" {
-  expect steps_for(max_yen, max_yen, [("AUTO", 1), ("BANK", 1)])
-    == [sell("AUTO", 1), sell("BANK", 1)]
+test "a plan can repay the largest loan" {
+  expect steps_for(max_yen, -max_yen, [("AUTO", 1), ("BANK", 1)])
+    == [sell("AUTO", 1), sell("BANK", 1), :deposit(max_yen - 1500)]
 }
 
 test "a halted holding is passed over, for other positions, pledged shares and then a deposit" {
@@ -89,10 +89,12 @@ test "a halted holding is passed over, for other positions, pledged shares and t
     == [sell("CHIP", 100), sell_pledged("BOND", 100), :deposit(9000)]
 }
 
-test "repaying the loan ends nothing while a halted position remains, unlike a halted pledge" {
+test "repaying the loan is enough, though a halted position or pledge remains" {
   expect steps_for(90_000, -100, [("AUTO", 100), ("DUST", 1)], [("BANK", 200)], ["DUST"])
-    == [sell("AUTO", 100), sell_pledged("BANK", 200), :deposit(10_000)]
-  expect steps_for(90_000, each(-100, 0, 100), [("AUTO", 100)], [], ["AUTO"]) == [:deposit(90_000)]
+    == [sell("AUTO", 100)]
+  expect steps_for(90_000, -100, [("AUTO", 100)], [("BANK", 200)], ["AUTO"])
+    == [sell_pledged("BANK", 100)]
+  expect steps_for(90_000, -100, [("AUTO", 100)], [], ["AUTO"]) == [:deposit(100)]
   expect steps_for(90_000, -100, [], [("BANK", 200)], ["BANK"]) == [:deposit(100)]
 }
 

@@ -41,7 +41,7 @@ pub spec fn is_just_enough(
 }
 
 // The least deposit that's enough after an action, which is zero or less if the action itself is.
-// Enough has been done once `needed` is credited, or there are no positions and no loan.
+// Enough has been done once `needed` is credited, or there's no loan.
 pub spec fn rest_after(
   action: Action,
   needed: Int,
@@ -50,11 +50,8 @@ pub spec fn rest_after(
   policy: Policy,
 ) -> Int {
   to_meet = needed - portfolio.relief(action, prices, policy)
-  if action is not :pledge(_) and portfolio.has_no_positions_after(action) {
-    min(to_meet, -(portfolio.cash + cash_paid_in(action)))
-  } else {
-    to_meet
-  }
+  if action is :pledge(_) { return to_meet }
+  min(to_meet, -(portfolio.cash + cash_paid_in(action)))
 }
 
 pub spec fn is_at_close(action: Action, prices: Prices) -> Bool {
@@ -104,8 +101,7 @@ internal fn ways_to_meet(
   claim every way in result { trade_none(way, halted) }
 
   cash = portfolio.cash
-  has_positions = not portfolio.positions.is_empty()
-  var ways: List<Way> = [[:deposit(if has_positions { needed } else { min(needed, -cash) })]]
+  var ways: List<Way> = [[:deposit(min(needed, -cash))]]
   for symbol in Set.of(portfolio.positions.keys() + portfolio.pledged.keys()).keys().sorted() {
     invariant every way in ways { is_just_enough(way, needed, portfolio, prices, policy) }
 
@@ -118,8 +114,7 @@ internal fn ways_to_meet(
 
     if halted.has(symbol) { continue }
     whole = Trade { symbol, shares: portfolio.positions[symbol], price: prices[symbol] }
-    holding =
-      Holding.position(whole, valuation.positions, portfolio.positions.size == 1, cash, policy)
+    holding = Holding.position(whole, valuation.positions, cash, policy)
     sale = sale_toward(needed, holding) else continue
     prove every sold: Int {
       holding.earns(sold)
@@ -134,7 +129,7 @@ internal fn ways_to_meet(
 
     if halted.has(symbol) { continue }
     whole = Trade { symbol, shares: portfolio.pledged[symbol], price: prices[symbol] }
-    holding = Holding.pledged(whole, has_positions, cash, policy)
+    holding = Holding.pledged(whole, cash, policy)
     sale = sale_toward(needed, holding) else continue
     prove every sold in 0..=holding.whole.shares {
       holding.earns(sold)

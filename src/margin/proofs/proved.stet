@@ -22,7 +22,6 @@ fn pay_toward(edit book: Book, client: Str, action: Action, at: Int) {
   claim if succeeds {
     now = account_of(book, client)
     now.portfolio.cash == portfolio.cash + cash_paid_in(action)
-      and now.portfolio.positions.is_empty() == portfolio.has_no_positions_after(action)
       and if now.portfolio.is_repaid() {
         is_settled_on(book.today, now.ledger.calls, at)
       } else {
