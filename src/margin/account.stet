@@ -15,9 +15,23 @@ pub type Account {
   pub readonly ledger: Ledger,
   // For each security that the client has bought or sold below its last close, the lowest price.
   pub readonly lowest_traded: Prices = Map(),
+  // The portfolio's value at the last closing prices, and with `lowest_traded` in their place. Each
+  // close works these out afresh, and an action only adjusts them.
+  at_close: Valuation = worthless,
+  at_lowest: Valuation = worthless,
 }
   // No call stays open for a client with no loan.
   claim if @portfolio.cash >= 0 { @ledger.unmet() == 0 }
+
+const worthless = Valuation { cash: 0, positions: 0, pledged: 0 }
+
+// The values that the account keeps are what valuing all of its holdings would give.
+pub spec fn Account.is_valued_at(self, prices: Prices, policy: Policy) -> Bool {
+  @portfolio.value(prices, policy) returns at_close
+    and @at_close == at_close
+    and @portfolio.value_at_lowest(none, @lowest_traded, prices, policy) returns at_lowest
+    and @at_lowest == at_lowest
+}
 
 // What a close did. Canceled calls are shown as they were just before it.
 pub type Change = opened(Call) | canceled(List<Call>)
@@ -42,17 +56,18 @@ pub fn Account.standing(self, today: Date, policy: Policy) -> Standing {
   Standing.on(today, @ledger.calls, policy.restriction)
 }
 
-// Opens or cancels calls, given the portfolio's value at today's close. `closing` has just the
+// Opens or cancels calls, given the portfolio's value at today's `prices`. `closing` has just the
 // prices that this close gave.
 internal fn Account.close(
   edit self,
   closing: Prices,
+  prices: Prices,
   valuation: Valuation,
   today: Date,
   deadlines: Deadlines,
   policy: Policy,
 ) -> Change? {
-  proved require valuation.cash == @portfolio.cash
+  proved require @portfolio.value(prices, policy) returns value and value == valuation
   proved require policy.sets(deadlines.usual, today, false)
   proved require policy.sets(deadlines.urgent, today, true)
 
@@ -60,8 +75,10 @@ internal fn Account.close(
   claim tells(result, (old @ledger).calls, @ledger.calls)
   claim identical(@portfolio, old @portfolio)
   claim forgets_closed(old @lowest_traded, @lowest_traded, closing)
+  claim @is_valued_at(prices, policy)
 
   @lowest_traded.retain((symbol, _) => not closing.has(symbol))
+  @keep_values(valuation, prices, policy)
   shortfall = valuation.shortfall(policy.restore_ratio)
   if valuation.is_below(policy.maintenance_ratio) {
     is_urgent = policy.urgent is some(rule) and valuation.is_below(rule.below_ratio)
@@ -71,6 +88,17 @@ internal fn Account.close(
     :canceled(@ledger.cancel_open(today))
   } else {
     none
+  }
+}
+
+fn Account.keep_values(edit self, at_close: Valuation, prices: Prices, policy: Policy) {
+  @at_close = at_close
+  @at_lowest = if @lowest_traded.is_empty() {
+    at_close
+  } else {
+    @portfolio.value_at_lowest(none, @lowest_traded, prices, policy) catch _ {
+      panic("a fall in price can't leave a portfolio without a value")
+    }
   }
 }
 
@@ -139,6 +167,9 @@ internal fn Account.act(
 ) -> Outcome {
   spec was = old self
 
+  proved require @is_valued_at(prices, policy)
+
+  claim @is_valued_at(prices, policy)
   claim if fails { identical(self, was) }
   claim is_oldest_first(was.ledger.calls, @ledger.calls), cancels_nothing(was.ledger, @ledger)
   claim if succeeds { adds_up(was.ledger, @ledger, result) }
@@ -162,31 +193,27 @@ internal fn Account.act(
   if action is :buy(_) and @standing(today, policy).is_restricted() { fail Refusal.restricted }
   if not action.meets_calls() and @ledger.owed() > 0 { fail Refusal.call_is_open }
 
-  next = @portfolio.after(action)
-  before = @portfolio.value(prices, policy)
-  after = next.value(prices, policy)
+  after = @portfolio.value_after(action, @at_close, prices, policy)
+  low_trade = trade_below_close(action, prices)
+  lowest = if @lowest_traded.is_empty() and low_trade is none {
+    after
+  } else {
+    @portfolio.lowest_value_after(action, @at_lowest, @lowest_traded, prices, policy)
+  }
 
   // The last close may be well above the client's own trades, and the firm doesn't lend on the gap.
-  if not action.meets_calls()
-      and next.value_at_lowest(action, @lowest_traded, prices, policy)
-        .is_below(policy.initial_ratio) {
+  if not action.meets_calls() and lowest.is_below(policy.initial_ratio) {
     fail Refusal.below_initial_ratio
   }
 
   still_missing = after.shortfall(policy.restore_ratio)
-  var earned = before.shortfall(policy.restore_ratio) - still_missing
+  var earned = @at_close.shortfall(policy.restore_ratio) - still_missing
 
   // After a recovery, the calls ask for more than is missing. So far as a sale's loss only undoes
   // that recovery, it's been called for already, and mustn't be taken off the credit too.
-  if sale_below_close(action, prices) is some(trade) {
-    at_own_price = @portfolio.value_at_trade(trade, prices, policy).shortfall(policy.restore_ratio)
-      - next.value_at_trade(trade, prices, policy).shortfall(policy.restore_ratio)
+  if low_trade is some(trade) and action is not :buy(_) {
+    at_own_price = @portfolio.relief_at_own_price(action, trade, @at_close, prices, policy)
     earned = max(earned, min(at_own_price, @ledger.owed() - still_missing))
-  }
-
-  if action.trade() is some(trade) and trade.price < prices[trade.symbol] {
-    @lowest_traded[trade.symbol] =
-      min(trade.price, @lowest_traded.get(trade.symbol) else trade.price)
   }
 
   // An account that was repaid already has no open call to look for.
@@ -194,8 +221,16 @@ internal fn Account.act(
     every call in @ledger.calls { call.status is not :open }
   }
 
-  repays = next.is_repaid() and not @portfolio.is_repaid()
-  @portfolio = next
+  had_loan = not @portfolio.is_repaid()
+  @portfolio.settle(action)
+  @at_close = after
+  @at_lowest = lowest
+  if low_trade is some(trade) {
+    @lowest_traded[trade.symbol] =
+      min(trade.price, @lowest_traded.get(trade.symbol) else trade.price)
+  }
+
+  repays = had_loan and @portfolio.is_repaid()
   settle_calls(edit @ledger, max(earned, 0), repays, today)
 }
 
@@ -211,8 +246,8 @@ fn settle_calls(edit ledger: Ledger, earned: Yen, repays: Bool, today: Date) -> 
   Outcome { credits, repaid }
 }
 
-fn sale_below_close(action: Action, prices: Prices) -> Trade? {
-  :sell(trade) | :sell_pledged(trade) = action else return none
+fn trade_below_close(action: Action, prices: Prices) -> read Trade? {
+  trade = try action.trade()
   if trade.price < try prices.get(trade.symbol) { trade } else { none }
 }
 
@@ -230,7 +265,7 @@ pub spec fn Account.allows(
     and next.value(prices, policy) returns _
     and {
       is_covered = @ledger.unmet() == 0
-        and next.value_at_lowest(action, @lowest_traded, prices, policy) returns value
+        and next.value_at_lowest(action.trade(), @lowest_traded, prices, policy) returns value
         and not value.is_below(policy.initial_ratio)
       match action {
         :deposit(_) | :pledge(_) | :sell(_) | :sell_pledged(_) => true
@@ -255,7 +290,8 @@ pub spec fn follows_action(
   was.portfolio.after(action) returns settled
     and identical(now.portfolio, settled)
     and every symbol: Text {
-      now.lowest_traded.get(symbol) == traded_after(symbol, action, was.lowest_traded, prices)
+      now.lowest_traded.get(symbol)
+        == traded_after(symbol, action.trade(), was.lowest_traded, prices)
     }
     and was.portfolio.value(prices, policy) returns before
     and now.portfolio.value(prices, policy) returns after

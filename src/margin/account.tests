@@ -6,13 +6,14 @@ const forgiving = Policy { ..sample_policy, recovery_cancels_calls: true }
 fn Account.close_at(edit self, day: Int, price: Price, policy: Policy = sample_policy) {
   deadlines = policy.deadlines(january(day)) else panic("2027 is in the calendar")
   prices = auto_at(price)
-  _ = @close(prices, @portfolio.value(prices, policy), january(day), deadlines, policy)
+  _ = @close(prices, prices, @portfolio.value(prices, policy), january(day), deadlines, policy)
 }
 
-// Returns the amounts that were credited.
+// Returns the amounts that were credited. The last close needn't be one that the account has seen.
 fn Account.act_at(edit self, day: Int, last_close: Price, action: Action) -> List<Int> {
-  @act(action, january(day), auto_at(last_close), sample_policy).credits
-    .map(credit => Int(credit.yen))
+  prices = auto_at(last_close)
+  @keep_values(@portfolio.value(prices, sample_policy), prices, sample_policy)
+  @act(action, january(day), prices, sample_policy).credits.map(credit => Int(credit.yen))
 }
 
 // 1,000 shares at 1,000 yen, with a loan of 600,000.

@@ -24,6 +24,15 @@ pub fn Action.meets_calls(self) -> Bool {
   }
 }
 
+// The security that the action moves, if it isn't just cash.
+pub fn Action.symbol(self) -> Str? {
+  match self {
+    :pledge(lot) | :release(lot) => lot.symbol
+    :buy(trade) | :sell(trade) | :sell_pledged(trade) => trade.symbol
+    :deposit(_) | :withdraw(_) => none
+  }
+}
+
 // The purchase or the sale, if the action is one.
 pub fn Action.trade(self) -> read Trade? {
   match self {

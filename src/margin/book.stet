@@ -24,6 +24,7 @@ pub type Book {
     account.portfolio.is_priced(@prices, @policy)
       and account.portfolio.is_within_limit(@prices, @policy)
   }
+  claim every _, account in @accounts { account.is_valued_at(@prices, @policy) }
   // No account is lost, and the date on a call that has ended is the day that it happened.
   claim every method {
     every client, was in old @accounts {
@@ -142,13 +143,14 @@ pub fn Book.close(edit self, closing: Prices) -> List<Notice> {
       identical(before.value_at(i).portfolio, @accounts.value_at(i).portfolio)
     }
 
+    invariant every i in 0..at { @accounts.value_at(i).is_valued_at(@prices, @policy) }
     invariant notifies(notices, before, @accounts)
     invariant every notice in notices {
       any i in 0..at { before.key_at(i) == notice.client }
     }
 
     edit account = @accounts.value_at(at)
-    change = account.close(closing, valuation, @today, deadlines, @policy) else continue
+    change = account.close(closing, @prices, valuation, @today, deadlines, @policy) else continue
     notices.push(Notice { client: @accounts.key_at(at), change })
   }
 

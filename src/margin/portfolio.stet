@@ -1,8 +1,10 @@
 // What a client holds, and what it's worth as collateral.
+part stake
+
 import ./actions { Action, Refusal, Trade }
 import ./money {
-  Balance, PositiveShares, Price, Ratio, Yen, after_discount, discounted, market_value, max_yen,
-  portion, required, yen_for,
+  Balance, PositiveShares, Price, Ratio, Shares, Yen, after_discount, discounted, market_value,
+  max_yen, portion, required, yen_for,
 }
 import ./policy { Policy }
 
@@ -129,9 +131,9 @@ pub fn Portfolio.value_at_trade(self, trade: Trade, prices: Prices, policy: Poli
   @value_by(policy, symbol => if symbol == trade.symbol { trade.price } else { prices.get(symbol) })
 }
 
-// The lowest price below the last close at which a security will have been traded after the action.
-pub spec fn traded_after(symbol: Str, action: Action, traded: Prices, prices: Prices) -> Price? {
-  if action is :buy(trade) | :sell(trade) | :sell_pledged(trade)
+// The lowest price below the last close at which a security has been traded, once `latest` is.
+pub spec fn traded_after(symbol: Str, latest: Trade?, traded: Prices, prices: Prices) -> Price? {
+  if latest is some(trade)
       and trade.symbol == symbol
       and trade.price < (prices.get(symbol) else 0) {
     min(trade.price, traded.get(symbol) else trade.price)
@@ -140,15 +142,15 @@ pub spec fn traded_after(symbol: Str, action: Action, traded: Prices, prices: Pr
   }
 }
 
-pub spec fn lowest_price(symbol: Str, action: Action, traded: Prices, prices: Prices) -> Price {
+pub spec fn lowest_price(symbol: Str, latest: Trade?, traded: Prices, prices: Prices) -> Price {
   last = prices.get(symbol) else 0
-  min(last, traded_after(symbol, action, traded, prices) else last)
+  min(last, traded_after(symbol, latest, traded, prices) else last)
 }
 
-// The value if no security were above its price in `traded`, or the price of the action.
+// The value if no security were above its price in `traded`, or in the latest trade.
 pub fn Portfolio.value_at_lowest(
   self,
-  action: Action,
+  latest: Trade?,
   traded: Prices,
   prices: Prices,
   policy: Policy,
@@ -156,10 +158,10 @@ pub fn Portfolio.value_at_lowest(
   claim if succeeds {
     result.cash == @cash
       and result.positions == @positions.entry_list()
-        .sum(each => yen_for(each.value, lowest_price(each.key, action, traded, prices)))
+        .sum(each => yen_for(each.value, lowest_price(each.key, latest, traded, prices)))
       and result.pledged == @pledged.entry_list().sum(
         each => after_discount(
-          yen_for(each.value, lowest_price(each.key, action, traded, prices)),
+          yen_for(each.value, lowest_price(each.key, latest, traded, prices)),
           policy.collateral_discounts.get(each.key) else 1,
         )
       )
@@ -167,15 +169,14 @@ pub fn Portfolio.value_at_lowest(
 
   claim if @is_priced(prices, policy) and @is_within_limit(prices, policy) { succeeds }
 
-  @value_by(policy, symbol => {
-    var lowest = try prices.get(symbol)
-    if traded.get(symbol) is some(price) { lowest = min(lowest, price) }
-    if action.trade() is some(trade) and trade.symbol == symbol {
-      lowest = min(lowest, trade.price)
-    }
+  @value_by(policy, symbol => lowest_quote(symbol, latest, traded, prices))
+}
 
-    lowest
-  })
+fn lowest_quote(symbol: Str, latest: Trade?, traded: Prices, prices: Prices) -> Price? {
+  var lowest = try prices.get(symbol)
+  if traded.get(symbol) is some(price) { lowest = min(lowest, price) }
+  if latest is some(trade) and trade.symbol == symbol { lowest = min(lowest, trade.price) }
+  lowest
 }
 
 fn Portfolio.value_by(self, policy: Policy, price_of: fn(Str) -> Price?) -> Valuation {
@@ -205,8 +206,7 @@ fn Portfolio.value_by(self, policy: Policy, price_of: fn(Str) -> Price?) -> Valu
   for symbol, shares in @positions { positions = add(positions, worth(shares, price_of(symbol))) }
 
   for symbol, shares in @pledged {
-    discount = policy.collateral_discounts.get(symbol) else fail Refusal.not_collateral
-    pledged = add(pledged, discounted(worth(shares, price_of(symbol)), discount))
+    pledged = add(pledged, worth_as_pledge(symbol, shares, price_of(symbol), policy))
   }
 
   Valuation { cash: @cash, positions, pledged }
@@ -215,6 +215,11 @@ fn Portfolio.value_by(self, policy: Policy, price_of: fn(Str) -> Price?) -> Valu
 fn worth(shares: PositiveShares, quote: Price?) -> Yen {
   price = quote else fail Refusal.no_price
   market_value(shares, price) else fail Refusal.too_large
+}
+
+fn worth_as_pledge(symbol: Str, shares: PositiveShares, quote: Price?, policy: Policy) -> Yen {
+  discount = policy.collateral_discounts.get(symbol) else fail Refusal.not_collateral
+  discounted(worth(shares, quote), discount)
 }
 
 fn add(total: Yen, amount: Yen) -> Yen { Yen.of(total + amount) else fail Refusal.too_large }
@@ -231,25 +236,7 @@ pub fn Portfolio.after(self, action: Action) -> Portfolio {
   }
 
   var next = self
-  match action {
-    :deposit(yen) => next.add_cash(yen)
-    :withdraw(yen) => next.add_cash(-yen)
-    :pledge(lot) => add_shares(edit next.pledged, lot.symbol, lot.shares)
-    :release(lot) => add_shares(edit next.pledged, lot.symbol, -lot.shares)
-    :buy(trade) => {
-      add_shares(edit next.positions, trade.symbol, trade.shares)
-      next.add_cash(-settlement(trade))
-    }
-    :sell(trade) => {
-      add_shares(edit next.positions, trade.symbol, -trade.shares)
-      next.add_cash(settlement(trade))
-    }
-    :sell_pledged(trade) => {
-      add_shares(edit next.pledged, trade.symbol, -trade.shares)
-      next.add_cash(settlement(trade))
-    }
-  }
-
+  next.settle(action)
   next
 }
 
@@ -308,38 +295,6 @@ pub spec fn shares_pledged(action: Action, symbol: Str) -> Int {
     :sell_pledged(trade) if trade.symbol == symbol => -trade.shares
     else => 0
   }
-}
-
-fn settlement(trade: Trade) -> Yen { worth(trade.shares, trade.price) }
-
-fn Portfolio.add_cash(edit self, change: Balance) {
-  @cash = Balance.of(@cash + change) else fail Refusal.too_large
-}
-
-fn add_shares(edit holdings: Holdings, symbol: Str, change: Int) {
-  spec was = held(old holdings, symbol)
-
-  claim if succeeds {
-    every prices: Prices {
-      positions_value(holdings, prices) - positions_value(old holdings, prices)
-        == position_value(symbol, was + change, prices) - position_value(symbol, was, prices)
-    }
-  }
-
-  claim if succeeds {
-    every prices: Prices {
-      every policy: Policy {
-        pledges_value(holdings, prices, policy) - pledges_value(old holdings, prices, policy)
-          == pledge_value(symbol, was + change, prices, policy)
-            - pledge_value(symbol, was, prices, policy)
-      }
-    }
-  }
-
-  had: Int = holdings.get(symbol) else 0
-  shares = had.checked_add(change) else fail Refusal.too_large
-  if shares < 0 { fail Refusal.too_few_shares }
-  if shares == 0 { _ = holdings.swap_remove(symbol) } else { holdings[symbol] = shares }
 }
 
 // What an action takes off the shortfall. It's negative if the action adds to it.
@@ -411,7 +366,7 @@ pub proof fn lower_prices_leave_more_missing(
 // A portfolio that has a ratio at the lowest prices has it at any prices from there to the close.
 pub proof fn covered_at_higher_prices(
   portfolio: Portfolio,
-  action: Action,
+  latest: Trade?,
   traded: Prices,
   market: Prices,
   prices: Prices,
@@ -420,13 +375,13 @@ pub proof fn covered_at_higher_prices(
   require portfolio.is_priced(prices, policy), portfolio.is_within_limit(prices, policy)
   require every symbol: Text {
     market.has(symbol) == prices.has(symbol)
-      and lowest_price(symbol, action, traded, prices)
+      and lowest_price(symbol, latest, traded, prices)
         <= (market.get(symbol) else 0)
         <= (prices.get(symbol) else 0)
   }
 
   claim portfolio.is_priced(market, policy), portfolio.is_within_limit(market, policy)
-  claim if portfolio.value_at_lowest(action, traded, prices, policy) returns low
+  claim if portfolio.value_at_lowest(latest, traded, prices, policy) returns low
       and portfolio.value(market, policy) returns high
       and not low.is_below(policy.initial_ratio) {
     not high.is_below(policy.initial_ratio)
@@ -435,7 +390,7 @@ pub proof fn covered_at_higher_prices(
   prove positions_value(portfolio.positions, market) <= positions_value(portfolio.positions, prices)
   prove pledges_value(portfolio.pledged, market, policy)
     <= pledges_value(portfolio.pledged, prices, policy)
-  prove if portfolio.value_at_lowest(action, traded, prices, policy) returns low {
+  prove if portfolio.value_at_lowest(latest, traded, prices, policy) returns low {
     low.positions <= positions_value(portfolio.positions, market)
       and low.pledged <= pledges_value(portfolio.pledged, market, policy)
   }

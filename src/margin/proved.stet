@@ -156,7 +156,7 @@ pub fn paper_gain_is_not_lent_on(take book: Book, client: Str, steps: [Step]) ->
         if action is not :buy(_) | :withdraw(_) | :release(_) { continue }
         proof covered_at_higher_prices(
           account_of(book, client).portfolio,
-          action,
+          action.trade(),
           traded,
           lowest,
           book.prices,
