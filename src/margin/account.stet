@@ -7,7 +7,9 @@ import ./calls {
 }
 import ./money { Yen }
 import ./policy { Deadlines, Policy }
-import ./portfolio { Portfolio, Prices, Valuation, traded_after }
+import ./portfolio {
+  Portfolio, Prices, Valuation, lowest_is_at_most_close, noted_trade_counts_the_same, traded_after,
+}
 import ./restrictions { Standing, is_on_time, restricts_on }
 
 pub type Account {
@@ -27,10 +29,8 @@ const worthless = Valuation { cash: 0, positions: 0, pledged: 0 }
 
 // The values that the account keeps are what valuing all of its holdings would give.
 pub spec fn Account.is_valued_at(self, prices: Prices, policy: Policy) -> Bool {
-  @portfolio.value(prices, policy) returns at_close
-    and @at_close == at_close
-    and @portfolio.value_at_lowest(none, @lowest_traded, prices, policy) returns at_lowest
-    and @at_lowest == at_lowest
+  @portfolio.is_worth(@at_close, prices, policy)
+    and @portfolio.is_worth_at_lowest(@at_lowest, none, @lowest_traded, prices, policy)
 }
 
 // What a close did. Canceled calls are shown as they were just before it.
@@ -67,7 +67,7 @@ internal fn Account.close(
   deadlines: Deadlines,
   policy: Policy,
 ) -> Change? {
-  proved require @portfolio.value(prices, policy) returns value and value == valuation
+  proved require @portfolio.is_worth(valuation, prices, policy)
   proved require policy.sets(deadlines.usual, today, false)
   proved require policy.sets(deadlines.urgent, today, true)
 
@@ -92,6 +92,12 @@ internal fn Account.close(
 }
 
 fn Account.keep_values(edit self, at_close: Valuation, prices: Prices, policy: Policy) {
+  proved require @portfolio.is_worth(at_close, prices, policy)
+
+  claim @is_valued_at(prices, policy)
+  claim identical(self, Account { ..old self, at_close: @at_close, at_lowest: @at_lowest })
+
+  proof lowest_is_at_most_close(@portfolio, none, @lowest_traded, prices, policy)
   @at_close = at_close
   @at_lowest = if @lowest_traded.is_empty() {
     at_close
@@ -194,6 +200,10 @@ internal fn Account.act(
   if not action.meets_calls() and @ledger.owed() > 0 { fail Refusal.call_is_open }
 
   after = @portfolio.value_after(action, @at_close, prices, policy)
+  proof if @portfolio.after(action) returns next {
+    lowest_is_at_most_close(next, action.trade(), @lowest_traded, prices, policy)
+  }
+
   low_trade = trade_below_close(action, prices)
   lowest = if @lowest_traded.is_empty() and low_trade is none {
     after
@@ -230,6 +240,14 @@ internal fn Account.act(
       min(trade.price, @lowest_traded.get(trade.symbol) else trade.price)
   }
 
+  proof noted_trade_counts_the_same(
+    @portfolio,
+    action.trade(),
+    was.lowest_traded,
+    @lowest_traded,
+    prices,
+    policy,
+  )
   repays = had_loan and @portfolio.is_repaid()
   settle_calls(edit @ledger, max(earned, 0), repays, today)
 }

@@ -1,5 +1,5 @@
 // What a client holds, and what it's worth as collateral.
-part stake
+part stake, proofs/stake
 
 import ./actions { Action, Refusal, Trade }
 import ./money {
@@ -88,6 +88,14 @@ pub spec fn Portfolio.is_within_limit(self, prices: Prices, policy: Policy) -> B
     and every symbol, shares in @pledged { position_value(symbol, shares, prices) <= max_yen }
 }
 
+pub spec fn Portfolio.is_worth(self, value: Valuation, prices: Prices, policy: Policy) -> Bool {
+  @is_priced(prices, policy)
+    and @is_within_limit(prices, policy)
+    and value.cash == @cash
+    and value.positions == positions_value(@positions, prices)
+    and value.pledged == pledges_value(@pledged, prices, policy)
+}
+
 pub fn Portfolio.value(self, prices: Prices, policy: Policy) -> Valuation {
   claim succeeds == (@is_priced(prices, policy) and @is_within_limit(prices, policy))
   claim if fails and @is_priced(prices, policy) { fails Refusal.too_large }
@@ -120,6 +128,10 @@ pub fn Portfolio.value_at_trade(self, trade: Trade, prices: Prices, policy: Poli
     }
   }
 
+  claim if succeeds and prices.get(trade.symbol) is some(last) and trade.price <= last {
+    @is_worth_at_lowest(result, trade, Map(), prices, policy)
+  }
+
   // A fall in price can't leave a portfolio without a value.
   claim if @is_priced(prices, policy)
       and @is_within_limit(prices, policy)
@@ -147,6 +159,45 @@ pub spec fn lowest_price(symbol: Str, latest: Trade?, traded: Prices, prices: Pr
   min(last, traded_after(symbol, latest, traded, prices) else last)
 }
 
+spec fn lowest_positions(
+  positions: Holdings,
+  latest: Trade?,
+  traded: Prices,
+  prices: Prices,
+) -> Int {
+  positions.entry_list()
+    .sum(each => yen_for(each.value, lowest_price(each.key, latest, traded, prices)))
+}
+
+spec fn lowest_pledges(
+  pledged: Holdings,
+  latest: Trade?,
+  traded: Prices,
+  prices: Prices,
+  policy: Policy,
+) -> Int {
+  pledged.entry_list().sum(
+    each => pledge_at(each.key, each.value, lowest_price(each.key, latest, traded, prices), policy)
+  )
+}
+
+spec fn pledge_at(symbol: Str, shares: Int, price: Price, policy: Policy) -> Int {
+  after_discount(yen_for(shares, price), policy.collateral_discounts.get(symbol) else 1)
+}
+
+pub spec fn Portfolio.is_worth_at_lowest(
+  self,
+  value: Valuation,
+  latest: Trade?,
+  traded: Prices,
+  prices: Prices,
+  policy: Policy,
+) -> Bool {
+  value.cash == @cash
+    and value.positions == lowest_positions(@positions, latest, traded, prices)
+    and value.pledged == lowest_pledges(@pledged, latest, traded, prices, policy)
+}
+
 // The value if no security were above its price in `traded`, or in the latest trade.
 pub fn Portfolio.value_at_lowest(
   self,
@@ -155,18 +206,7 @@ pub fn Portfolio.value_at_lowest(
   prices: Prices,
   policy: Policy,
 ) -> Valuation {
-  claim if succeeds {
-    result.cash == @cash
-      and result.positions == @positions.entry_list()
-        .sum(each => yen_for(each.value, lowest_price(each.key, latest, traded, prices)))
-      and result.pledged == @pledged.entry_list().sum(
-        each => after_discount(
-          yen_for(each.value, lowest_price(each.key, latest, traded, prices)),
-          policy.collateral_discounts.get(each.key) else 1,
-        )
-      )
-  }
-
+  claim if succeeds { @is_worth_at_lowest(result, latest, traded, prices, policy) }
   claim if @is_priced(prices, policy) and @is_within_limit(prices, policy) { succeeds }
 
   @value_by(policy, symbol => lowest_quote(symbol, latest, traded, prices))

@@ -82,6 +82,20 @@ pub fn called_fall_is_not_charged_again(
     book.policy,
   )
   spec made_good = missing - account_of(book, client).portfolio.missing(market, book.policy)
+  spec ratio = book.policy.restore_ratio
+  prove if sale is :sell(trade) | :sell_pledged(trade)
+      and was.portfolio.value_at_trade(trade, book.prices, book.policy) returns unsold
+      and account_of(book, client).portfolio
+        .value_at_trade(trade, book.prices, book.policy) returns sold {
+    made_good == unsold.shortfall(ratio) - sold.shortfall(ratio)
+  }
+
+  proof if sale is :sell(trade) | :sell_pledged(trade)
+      and book.prices.get(trade.symbol) == trade.price {
+    same_prices_same_value(was.portfolio, market, book.prices, book.policy)
+    same_prices_same_value(account_of(book, client).portfolio, market, book.prices, book.policy)
+  }
+
   prove paid >= min(made_good, was.ledger.unmet() - max(shortfall(book, client), 0))
   proof_only(owed(book, client) <= max(at_first - made_good, 0))
 }

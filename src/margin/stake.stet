@@ -80,10 +80,50 @@ fn set_shares(edit holdings: Holdings, symbol: Str, shares: Shares) {
     }
   }
 
+  claim every latest: Trade? {
+    every traded: Prices {
+      every prices: Prices {
+        price = lowest_price(symbol, latest, traded, prices)
+        lowest_positions(holdings, latest, traded, prices)
+              - lowest_positions(old holdings, latest, traded, prices)
+            == yen_for(shares, price) - yen_for(was, price)
+          and every policy: Policy {
+            lowest_pledges(holdings, latest, traded, prices, policy)
+                - lowest_pledges(old holdings, latest, traded, prices, policy)
+              == pledge_at(symbol, shares, price, policy) - pledge_at(symbol, was, price, policy)
+          }
+      }
+    }
+  }
+
   if shares == 0 { _ = holdings.swap_remove(symbol) } else { holdings[symbol] = shares }
 }
 
 fn Stake.value_by(self, policy: Policy, price_of: fn(Str) -> Price?) -> Valuation {
+  spec is_priced = if @symbol is some(symbol) {
+    (@bought + @pledged == 0 or price_of(symbol) is not none)
+      and (@pledged == 0 or policy.collateral_discounts.has(symbol))
+  }
+
+  claim succeeds
+    == (is_priced
+      and if @symbol is some(symbol) {
+        price = price_of(symbol) else 0
+        yen_for(@bought, price) <= max_yen and yen_for(@pledged, price) <= max_yen
+      })
+
+  claim if fails and is_priced { fails Refusal.too_large }
+  claim if succeeds {
+    result.cash == @cash
+      and if @symbol is some(symbol) {
+        price = price_of(symbol) else 0
+        result.positions == yen_for(@bought, price)
+          and result.pledged == pledge_at(symbol, @pledged, price, policy)
+      } else {
+        result.positions == 0 and result.pledged == 0
+      }
+  }
+
   var value = Valuation { cash: @cash, positions: 0, pledged: 0 }
   symbol = @symbol else return value
   if @bought > 0 { value.positions = worth(@bought, price_of(symbol)) }
@@ -111,13 +151,29 @@ pub fn Portfolio.value_after(
   prices: Prices,
   policy: Policy,
 ) -> Valuation {
-  proved require @value(prices, policy) returns whole and whole == value
+  proved require @is_worth(value, prices, policy)
 
-  claim succeeds == (@after(action) returns next and next.value(prices, policy) returns _)
-  claim if succeeds { result == @after(action).value(prices, policy) }
+  claim if @after(action) returns next {
+    succeeds == (next.is_priced(prices, policy) and next.is_within_limit(prices, policy))
+  }
+
+  claim if succeeds and @after(action) returns next { next.is_worth(result, prices, policy) }
   claim if fails and @can_offer(action, prices, policy) { fails Refusal.too_large }
 
   stake = @stake(action)
+  prove if @after(action) returns next {
+    stake.after(action) returns moved and moved == next.stake(action)
+  }
+
+  proof action_moves_one_value(self, action, prices, policy)
+  proof if action.symbol() is some(symbol) {
+    holding_is_part_of_value(self, symbol, prices, policy)
+  }
+
+  proof if action.symbol() is some(symbol) and @after(action) returns next {
+    holding_is_part_of_value(next, symbol, prices, policy)
+  }
+
   value.replacing(
     stake.value_by(policy, symbol => prices.get(symbol)),
     stake.after(action).value_by(policy, symbol => prices.get(symbol)),
@@ -134,18 +190,86 @@ pub fn Portfolio.lowest_value_after(
   policy: Policy,
 ) -> Valuation {
   proved require @is_priced(prices, policy) and @is_within_limit(prices, policy)
-  proved require @value_at_lowest(none, traded, prices, policy) returns whole and whole == lowest
-  proved require @after(action) returns next and next.value(prices, policy) returns _
+  proved require @is_worth_at_lowest(lowest, none, traded, prices, policy)
 
-  claim succeeds
-    and result == @after(action).value_at_lowest(action.trade(), traded, prices, policy)
+  claim if @after(action) returns next
+      and next.is_priced(prices, policy)
+      and next.is_within_limit(prices, policy) {
+    succeeds and next.is_worth_at_lowest(result, action.trade(), traded, prices, policy)
+  }
+
+  claim if fails and @can_offer(action, prices, policy) { fails Refusal.too_large }
+
+  proof action_moves_one_holding(self, action, traded, prices, policy)
+  proof if action.trade() is some(trade) {
+    trade_moves_one_price(self, trade, traded, prices, policy)
+  }
+
+  proof if @after(action) returns next {
+    lowest_is_at_most_close(next, action.trade(), traded, prices, policy)
+  }
 
   stake = @stake(action)
-  lowest.replacing(
-    stake.value_by(policy, symbol => lowest_quote(symbol, none, traded, prices)),
-    stake.after(action)
-      .value_by(policy, symbol => lowest_quote(symbol, action.trade(), traded, prices)),
-  )
+  prove if @after(action) returns next {
+    stake.after(action) returns moved and moved == next.stake(action)
+  }
+
+  proof if action.symbol() is some(symbol) {
+    holding_is_part_of_value(self, symbol, prices, policy)
+  }
+
+  proof if action.symbol() is some(symbol) and @after(action) returns next {
+    holding_is_part_of_value(next, symbol, prices, policy)
+  }
+
+  was = stake.value_by(policy, symbol => lowest_quote(symbol, none, traded, prices))
+  now = stake.after(action)
+    .value_by(policy, symbol => lowest_quote(symbol, action.trade(), traded, prices))
+  prove if action.symbol() is some(symbol) {
+    (lowest_quote(symbol, none, traded, prices) else 0)
+        == lowest_price(symbol, none, traded, prices)
+      and (lowest_quote(symbol, action.trade(), traded, prices) else 0)
+        == lowest_price(symbol, action.trade(), traded, prices)
+  }
+
+  prove if action.symbol() is some(symbol) {
+    was.pledged == pledge_at(
+      symbol,
+      held(@pledged, symbol),
+      lowest_price(symbol, none, traded, prices),
+      policy,
+    )
+  }
+
+  prove if action.symbol() is some(symbol) and @after(action) returns next {
+    now.pledged == pledge_at(
+      symbol,
+      held(next.pledged, symbol),
+      lowest_price(symbol, action.trade(), traded, prices),
+      policy,
+    )
+  }
+
+  prove if action.symbol() is some(symbol) {
+    lowest_pledges(@pledged, action.trade(), traded, prices, policy) - pledge_at(
+      symbol,
+      held(@pledged, symbol),
+      lowest_price(symbol, action.trade(), traded, prices),
+      policy,
+    ) == lowest.pledged - was.pledged
+  }
+
+  prove if @after(action) returns next {
+    lowest_positions(next.positions, action.trade(), traded, prices)
+      == lowest.positions - was.positions + now.positions
+  }
+
+  prove if @after(action) returns next {
+    lowest_pledges(next.pledged, action.trade(), traded, prices, policy)
+      == lowest.pledged - was.pledged + now.pledged
+  }
+
+  lowest.replacing(was, now)
 }
 
 // What a sale would take off the shortfall if its security had closed at the sale's own price.
@@ -160,17 +284,32 @@ pub fn Portfolio.relief_at_own_price(
 ) -> Int {
   proved require sale == :sell(trade) or sale == :sell_pledged(trade)
   proved require prices.get(trade.symbol) is some(last) and trade.price <= last
-  proved require @value(prices, policy) returns whole and whole == value
-  proved require @after(sale) returns next and next.value(prices, policy) returns _
+  proved require @is_worth(value, prices, policy)
 
-  claim succeeds
-    and result
-      == @value_at_trade(trade, prices, policy).shortfall(policy.restore_ratio)
-        - @after(sale).value_at_trade(trade, prices, policy).shortfall(policy.restore_ratio)
+  claim if @after(sale) returns _ { succeeds }
+  claim if fails and @can_offer(sale, prices, policy) { fails Refusal.too_large }
+  claim if succeeds
+      and @after(sale) returns next
+      and @value_at_trade(trade, prices, policy) returns unsold
+      and next.value_at_trade(trade, prices, policy) returns sold {
+    result == unsold.shortfall(policy.restore_ratio) - sold.shortfall(policy.restore_ratio)
+  }
 
+  proof action_moves_one_holding(self, sale, Map(), prices, policy)
+  proof trade_moves_one_price(self, trade, Map(), prices, policy)
+  proof lowest_is_at_most_close(self, none, Map(), prices, policy)
   stake = @stake(sale)
+  prove if @after(sale) returns next {
+    stake.after(sale) returns moved and moved == next.stake(sale)
+  }
+
+  prove lowest_price(trade.symbol, trade, Map(), prices) == trade.price
+  prove lowest_price(trade.symbol, none, Map(), prices) == prices[trade.symbol]
+  proof holding_is_part_of_value(self, trade.symbol, prices, policy)
   at_close = stake.value_by(policy, symbol => prices.get(symbol))
   unsold = value.replacing(at_close, stake.value_by(policy, _ => trade.price))
   sold = value.replacing(at_close, stake.after(sale).value_by(policy, _ => trade.price))
+  prove @is_worth_at_lowest(unsold, trade, Map(), prices, policy)
+  prove if @after(sale) returns next { next.is_worth_at_lowest(sold, trade, Map(), prices, policy) }
   unsold.shortfall(policy.restore_ratio) - sold.shortfall(policy.restore_ratio)
 }

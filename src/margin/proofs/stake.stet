@@ -1,0 +1,156 @@
+// Lemmas on a portfolio's value at the lowest prices.
+part of portfolio
+
+// A trade lowers the price of its own security, and of no other.
+proof fn trade_moves_one_price(
+  portfolio: Portfolio,
+  trade: Trade,
+  traded: Prices,
+  prices: Prices,
+  policy: Policy,
+) {
+  spec was = lowest_price(trade.symbol, none, traded, prices)
+  spec now = lowest_price(trade.symbol, trade, traded, prices)
+  spec bought = held(portfolio.positions, trade.symbol)
+  spec pledged = held(portfolio.pledged, trade.symbol)
+
+  claim lowest_positions(portfolio.positions, trade, traded, prices) - yen_for(bought, now)
+    == lowest_positions(portfolio.positions, none, traded, prices) - yen_for(bought, was)
+  claim lowest_pledges(portfolio.pledged, trade, traded, prices, policy)
+      - pledge_at(trade.symbol, pledged, now, policy)
+    == lowest_pledges(portfolio.pledged, none, traded, prices, policy)
+      - pledge_at(trade.symbol, pledged, was, policy)
+
+  if portfolio.positions.position(trade.symbol) is some(at) {
+    sum_differs_at(
+      portfolio.positions.entry_list(),
+      at,
+      each => yen_for(each.value, lowest_price(each.key, trade, traded, prices)),
+      each => yen_for(each.value, lowest_price(each.key, none, traded, prices)),
+    )
+  }
+
+  if portfolio.pledged.position(trade.symbol) is some(at) {
+    sum_differs_at(
+      portfolio.pledged.entry_list(),
+      at,
+      each => pledge_at(
+        each.key,
+        each.value,
+        lowest_price(each.key, trade, traded, prices),
+        policy,
+      ),
+      each => pledge_at(each.key, each.value, lowest_price(each.key, none, traded, prices), policy),
+    )
+  }
+}
+
+// The value at the lowest prices is at most that at the close, and the same if no price is lower.
+pub proof fn lowest_is_at_most_close(
+  portfolio: Portfolio,
+  latest: Trade?,
+  traded: Prices,
+  prices: Prices,
+  policy: Policy,
+) {
+  spec positions = lowest_positions(portfolio.positions, latest, traded, prices)
+  spec pledged = lowest_pledges(portfolio.pledged, latest, traded, prices, policy)
+
+  claim positions <= positions_value(portfolio.positions, prices)
+  claim pledged <= pledges_value(portfolio.pledged, prices, policy)
+  claim if traded.is_empty()
+      and (if latest is some(trade) { trade.price >= (prices.get(trade.symbol) else 0) }) {
+    positions == positions_value(portfolio.positions, prices)
+      and pledged == pledges_value(portfolio.pledged, prices, policy)
+  }
+}
+
+// Once the latest trade is among the others, the value is the same without it.
+pub proof fn noted_trade_counts_the_same(
+  portfolio: Portfolio,
+  latest: Trade?,
+  traded: Prices,
+  noted: Prices,
+  prices: Prices,
+  policy: Policy,
+) {
+  require every symbol: Text {
+    noted.get(symbol) == traded_after(symbol, latest, traded, prices)
+  }
+
+  claim lowest_positions(portfolio.positions, none, noted, prices)
+    == lowest_positions(portfolio.positions, latest, traded, prices)
+  claim lowest_pledges(portfolio.pledged, none, noted, prices, policy)
+    == lowest_pledges(portfolio.pledged, latest, traded, prices, policy)
+}
+
+// An action changes the value at the lowest prices by that of the shares that it moves.
+proof fn action_moves_one_holding(
+  portfolio: Portfolio,
+  action: Action,
+  traded: Prices,
+  prices: Prices,
+  policy: Policy,
+) {
+  spec latest = action.trade()
+
+  claim if portfolio.after(action) returns next {
+    if action.symbol() is some(symbol) {
+      price = lowest_price(symbol, latest, traded, prices)
+      lowest_positions(next.positions, latest, traded, prices)
+            - yen_for(held(next.positions, symbol), price)
+          == lowest_positions(portfolio.positions, latest, traded, prices)
+            - yen_for(held(portfolio.positions, symbol), price)
+        and lowest_pledges(next.pledged, latest, traded, prices, policy)
+            - pledge_at(symbol, held(next.pledged, symbol), price, policy)
+          == lowest_pledges(portfolio.pledged, latest, traded, prices, policy)
+            - pledge_at(symbol, held(portfolio.pledged, symbol), price, policy)
+    } else {
+      identical(next.positions, portfolio.positions) and identical(next.pledged, portfolio.pledged)
+    }
+  }
+}
+
+// The same goes for the value at the last closing prices.
+proof fn action_moves_one_value(
+  portfolio: Portfolio,
+  action: Action,
+  prices: Prices,
+  policy: Policy,
+) {
+  claim if portfolio.after(action) returns next and action.symbol() is some(symbol) {
+    positions_value(next.positions, prices)
+          - position_value(symbol, held(next.positions, symbol), prices)
+        == positions_value(portfolio.positions, prices)
+          - position_value(symbol, held(portfolio.positions, symbol), prices)
+      and pledges_value(next.pledged, prices, policy)
+          - pledge_value(symbol, held(next.pledged, symbol), prices, policy)
+        == pledges_value(portfolio.pledged, prices, policy)
+          - pledge_value(symbol, held(portfolio.pledged, symbol), prices, policy)
+  }
+}
+
+// In a portfolio that has a value, each holding has one, at its last close or any lower price.
+proof fn holding_is_part_of_value(
+  portfolio: Portfolio,
+  symbol: Str,
+  prices: Prices,
+  policy: Policy,
+) {
+  spec bought = held(portfolio.positions, symbol)
+  spec pledged = held(portfolio.pledged, symbol)
+
+  claim if portfolio.is_priced(prices, policy) {
+    (bought + pledged == 0 or prices.has(symbol))
+      and (pledged == 0 or policy.collateral_discounts.has(symbol))
+  }
+
+  claim every price: Price {
+    if portfolio.is_within_limit(prices, policy) and price <= (prices.get(symbol) else 0) {
+      yen_for(bought, price) <= position_value(symbol, bought, prices) <= max_yen
+        and yen_for(pledged, price) <= max_yen
+        and pledge_at(symbol, pledged, price, policy)
+          <= pledge_value(symbol, pledged, prices, policy)
+    }
+  }
+}
