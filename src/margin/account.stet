@@ -97,7 +97,6 @@ fn Account.keep_values(edit self, at_close: Valuation, prices: Prices, policy: P
   claim @is_valued_at(prices, policy)
   claim identical(self, Account { ..old self, at_close: @at_close, at_lowest: @at_lowest })
 
-  proof lowest_is_at_most_close(@portfolio, none, @lowest_traded, prices, policy)
   @at_close = at_close
   @at_lowest = if @lowest_traded.is_empty() {
     at_close

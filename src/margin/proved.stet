@@ -93,7 +93,6 @@ pub fn called_fall_is_not_charged_again(
   proof if sale is :sell(trade) | :sell_pledged(trade)
       and book.prices.get(trade.symbol) == trade.price {
     same_prices_same_value(was.portfolio, market, book.prices, book.policy)
-    same_prices_same_value(account_of(book, client).portfolio, market, book.prices, book.policy)
   }
 
   prove paid >= min(made_good, was.ledger.unmet() - max(shortfall(book, client), 0))
