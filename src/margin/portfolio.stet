@@ -116,7 +116,8 @@ pub spec fn is_market_at(trade: Trade, market: Prices, prices: Prices) -> Bool {
   }
 }
 
-// The value if one security were at the price of a trade, and not at its last close.
+// The value if one security were at the price of a trade, and not at its last close. The claims
+// measure `relief_at_own_price` against this.
 pub fn Portfolio.value_at_trade(self, trade: Trade, prices: Prices, policy: Policy) -> Valuation {
   claim if succeeds {
     every market: Prices {
@@ -265,6 +266,7 @@ fn worth_as_pledge(symbol: Str, shares: PositiveShares, quote: Price?, policy: P
 fn add(total: Yen, amount: Yen) -> Yen { Yen.of(total + amount) else fail Refusal.too_large }
 
 // The portfolio that an action would leave. Whether the client may take it is the account's job.
+// This copies every holding, so an account uses `settle`.
 pub fn Portfolio.after(self, action: Action) -> Portfolio {
   claim succeeds == @can_settle(action)
   claim if fails and @has_shares_for(action) { fails Refusal.too_large }

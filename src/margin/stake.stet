@@ -160,20 +160,9 @@ pub fn Portfolio.value_after(
   claim if succeeds and @after(action) returns next { next.is_worth(result, prices, policy) }
   claim if fails and @can_offer(action, prices, policy) { fails Refusal.too_large }
 
-  stake = @stake(action)
-  prove if @after(action) returns next {
-    stake.after(action) returns moved and moved == next.stake(action)
-  }
-
+  proof stake_is_part_of_value(self, action, prices, policy)
   proof action_moves_one_value(self, action, prices, policy)
-  proof if action.symbol() is some(symbol) {
-    holding_is_part_of_value(self, symbol, prices, policy)
-  }
-
-  proof if action.symbol() is some(symbol) and @after(action) returns next {
-    holding_is_part_of_value(next, symbol, prices, policy)
-  }
-
+  stake = @stake(action)
   value.replacing(
     stake.value_by(policy, symbol => prices.get(symbol)),
     stake.after(action).value_by(policy, symbol => prices.get(symbol)),
@@ -200,75 +189,16 @@ pub fn Portfolio.lowest_value_after(
 
   claim if fails and @can_offer(action, prices, policy) { fails Refusal.too_large }
 
-  proof action_moves_one_holding(self, action, traded, prices, policy)
-  proof if action.trade() is some(trade) {
-    trade_moves_one_price(self, trade, traded, prices, policy)
-  }
-
+  proof stake_is_part_of_value(self, action, prices, policy)
   proof if @after(action) returns next {
     lowest_is_at_most_close(next, action.trade(), traded, prices, policy)
   }
 
   stake = @stake(action)
-  prove if @after(action) returns next {
-    stake.after(action) returns moved and moved == next.stake(action)
-  }
-
-  proof if action.symbol() is some(symbol) {
-    holding_is_part_of_value(self, symbol, prices, policy)
-  }
-
-  proof if action.symbol() is some(symbol) and @after(action) returns next {
-    holding_is_part_of_value(next, symbol, prices, policy)
-  }
-
   was = stake.value_by(policy, symbol => lowest_quote(symbol, none, traded, prices))
   now = stake.after(action)
     .value_by(policy, symbol => lowest_quote(symbol, action.trade(), traded, prices))
-  prove if action.symbol() is some(symbol) {
-    (lowest_quote(symbol, none, traded, prices) else 0)
-        == lowest_price(symbol, none, traded, prices)
-      and (lowest_quote(symbol, action.trade(), traded, prices) else 0)
-        == lowest_price(symbol, action.trade(), traded, prices)
-  }
-
-  prove if action.symbol() is some(symbol) {
-    was.pledged == pledge_at(
-      symbol,
-      held(@pledged, symbol),
-      lowest_price(symbol, none, traded, prices),
-      policy,
-    )
-  }
-
-  prove if action.symbol() is some(symbol) and @after(action) returns next {
-    now.pledged == pledge_at(
-      symbol,
-      held(next.pledged, symbol),
-      lowest_price(symbol, action.trade(), traded, prices),
-      policy,
-    )
-  }
-
-  prove if action.symbol() is some(symbol) {
-    lowest_pledges(@pledged, action.trade(), traded, prices, policy) - pledge_at(
-      symbol,
-      held(@pledged, symbol),
-      lowest_price(symbol, action.trade(), traded, prices),
-      policy,
-    ) == lowest.pledged - was.pledged
-  }
-
-  prove if @after(action) returns next {
-    lowest_positions(next.positions, action.trade(), traded, prices)
-      == lowest.positions - was.positions + now.positions
-  }
-
-  prove if @after(action) returns next {
-    lowest_pledges(next.pledged, action.trade(), traded, prices, policy)
-      == lowest.pledged - was.pledged + now.pledged
-  }
-
+  proof stake_moves_lowest_value(self, action, was, now, traded, prices, policy)
   lowest.replacing(was, now)
 }
 
@@ -298,14 +228,11 @@ pub fn Portfolio.relief_at_own_price(
   proof action_moves_one_holding(self, sale, Map(), prices, policy)
   proof trade_moves_one_price(self, trade, Map(), prices, policy)
   proof lowest_is_at_most_close(self, none, Map(), prices, policy)
-  stake = @stake(sale)
-  prove if @after(sale) returns next {
-    stake.after(sale) returns moved and moved == next.stake(sale)
-  }
-
+  proof stake_is_part_of_value(self, sale, prices, policy)
   prove lowest_price(trade.symbol, trade, Map(), prices) == trade.price
   prove lowest_price(trade.symbol, none, Map(), prices) == prices[trade.symbol]
-  proof holding_is_part_of_value(self, trade.symbol, prices, policy)
+
+  stake = @stake(sale)
   at_close = stake.value_by(policy, symbol => prices.get(symbol))
   unsold = value.replacing(at_close, stake.value_by(policy, _ => trade.price))
   sold = value.replacing(at_close, stake.after(sale).value_by(policy, _ => trade.price))

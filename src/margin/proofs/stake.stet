@@ -1,4 +1,4 @@
-// Lemmas on a portfolio's value at the lowest prices.
+// Lemmas on how one security's shares and price bear on a portfolio's value.
 part of portfolio
 
 // A trade lowers the price of its own security, and of no other.
@@ -130,27 +130,88 @@ proof fn action_moves_one_value(
   }
 }
 
+// `was` and `now` are the stake's values at the lowest prices, before and after the action.
+proof fn stake_moves_lowest_value(
+  portfolio: Portfolio,
+  action: Action,
+  was: Valuation,
+  now: Valuation,
+  traded: Prices,
+  prices: Prices,
+  policy: Policy,
+) {
+  require is_lowest_value(was, portfolio.stake(action), none, traded, prices, policy)
+  require if portfolio.after(action) returns next {
+    is_lowest_value(now, next.stake(action), action.trade(), traded, prices, policy)
+  }
+
+  claim if portfolio.after(action) returns next {
+    lowest_positions(next.positions, action.trade(), traded, prices) - now.positions
+      == lowest_positions(portfolio.positions, none, traded, prices) - was.positions
+  }
+
+  claim if portfolio.after(action) returns next {
+    lowest_pledges(next.pledged, action.trade(), traded, prices, policy) - now.pledged
+      == lowest_pledges(portfolio.pledged, none, traded, prices, policy) - was.pledged
+  }
+
+  action_moves_one_holding(portfolio, action, traded, prices, policy)
+  if action.trade() is some(trade) {
+    trade_moves_one_price(portfolio, trade, traded, prices, policy)
+  }
+}
+
+spec fn is_lowest_value(
+  value: Valuation,
+  stake: Stake,
+  latest: Trade?,
+  traded: Prices,
+  prices: Prices,
+  policy: Policy,
+) -> Bool {
+  symbol = stake.symbol else return value.positions == 0 and value.pledged == 0
+  price = lowest_price(symbol, latest, traded, prices)
+  value.positions == yen_for(stake.bought, price)
+    and value.pledged == pledge_at(symbol, stake.pledged, price, policy)
+}
+
+// An action does to its stake what it does to the portfolio, and the stake has a value if that
+// does.
+proof fn stake_is_part_of_value(
+  portfolio: Portfolio,
+  action: Action,
+  prices: Prices,
+  policy: Policy,
+) {
+  claim if portfolio.after(action) returns next {
+    portfolio.stake(action).after(action) returns moved and moved == next.stake(action)
+  }
+
+  claim if action.symbol() is some(symbol) { can_value_holding(portfolio, symbol, prices, policy) }
+  claim if action.symbol() is some(symbol) and portfolio.after(action) returns next {
+    can_value_holding(next, symbol, prices, policy)
+  }
+}
+
 // In a portfolio that has a value, each holding has one, at its last close or any lower price.
-proof fn holding_is_part_of_value(
+spec fn can_value_holding(
   portfolio: Portfolio,
   symbol: Str,
   prices: Prices,
   policy: Policy,
-) {
-  spec bought = held(portfolio.positions, symbol)
-  spec pledged = held(portfolio.pledged, symbol)
-
-  claim if portfolio.is_priced(prices, policy) {
+) -> Bool {
+  bought = held(portfolio.positions, symbol)
+  pledged = held(portfolio.pledged, symbol)
+  (if portfolio.is_priced(prices, policy) {
     (bought + pledged == 0 or prices.has(symbol))
       and (pledged == 0 or policy.collateral_discounts.has(symbol))
-  }
-
-  claim every price: Price {
-    if portfolio.is_within_limit(prices, policy) and price <= (prices.get(symbol) else 0) {
-      yen_for(bought, price) <= position_value(symbol, bought, prices) <= max_yen
-        and yen_for(pledged, price) <= max_yen
-        and pledge_at(symbol, pledged, price, policy)
-          <= pledge_value(symbol, pledged, prices, policy)
+  })
+    and every price: Price {
+      if portfolio.is_within_limit(prices, policy) and price <= (prices.get(symbol) else 0) {
+        yen_for(bought, price) <= position_value(symbol, bought, prices) <= max_yen
+          and yen_for(pledged, price) <= max_yen
+          and pledge_at(symbol, pledged, price, policy)
+            <= pledge_value(symbol, pledged, prices, policy)
+      }
     }
-  }
 }
