@@ -61,9 +61,9 @@ and `withdraw` (yen), `pledge` and `release` (`symbol`, `shares`), and `buy`, `s
     {"date":"2027-01-08","resume":"AUTO"}
 
 Close lines of one date, with no client's line between them, are one close. A later price for a
-symbol replaces the earlier one, which opens and cancels nothing. A halt or a resume doesn't separate
-them. **Any client's line does, even a refused one, so a correction after that is a price move,** and
-so is one on a later date. If a close fails, the error names its last close line.
+symbol replaces the earlier one, which opens and cancels nothing. A halt or a resume doesn't
+separate them. **Any client's line does, even a refused one, so a correction after that is a price
+move,** and so is one on a later date. If a close fails, the error names its last close line.
 
 ## The library
 
@@ -146,13 +146,14 @@ that span several calls of the library are in [proved.stet](src/margin/proved.st
 - Each call, oldest first, gets what it's owed or all that's left. Each credit names its call, what
   that call got, and what it's still owed.
 - A portfolio's value is the sum of its holdings, rounded as NOTES.md says. An action moves just the
-  cash and shares that it names.
+  cash and shares that it names. It revalues just that security, and gets what valuing the whole
+  portfolio would.
 
 **Repayment**
 - No call is ever open for a client with no loan.
-- A deposit or a sale that leaves a client so is credited as any other is. Then each call that's
-  still open is marked as repaid, with no further credit, and the outcome lists just those, oldest
-  first. No action ends an unmet call in any other way.
+- A deposit or a sale that leaves cash of zero or more is credited as any other is. Then each call
+  that's still open is marked as repaid, with no further credit, and the outcome lists just those,
+  oldest first. No action ends an unmet call in any other way.
 
 **Restrictions and refusals**
 - The date on a met, canceled or repaid call is the day that it happened. It's late just when that's
@@ -232,6 +233,9 @@ above 10^18 yen, or a number of shares that doesn't fit in 64 bits.
   and numbers that it prints. It's tested by examples, on a year of closes for 10,000 clients, and
   on the plans of an account with 6,000 holdings, with and without halts.
 - That splitting or correcting a close gives the report of one right line. That's checked on random
-  journals, and on 61 days of prices for 4,000 securities, which have to take seconds.
+  journals.
+- Speed. Scripts time 61 days of prices for 4,000 securities in several layouts, a million purchases
+  in one account, and every kind of action in an account with 200,000 holdings. Each close still
+  reviews every account, so prices that alternate with clients' lines are slow in a large book.
 
 [NOTES.md](NOTES.md) has the rules that must always hold, and the smaller ones.
