@@ -134,7 +134,7 @@ fn ways_with_loan(
     .filter(way => way[0] is not :pledge(_))
 }
 
-test "with no positions, a deposit or a sale of pledged shares need only repay the loan" {
+test "a deposit or a sale of pledged shares need only repay the loan" {
   expect ways_with_loan(1000, true, 5000)
     == [[:deposit(1000)], [:sell_pledged(trade("BANK", 2, 500))]]
   expect ways_with_loan(1001, true, 5000)
@@ -143,7 +143,7 @@ test "with no positions, a deposit or a sale of pledged shares need only repay t
     == [[:deposit(200)], [:sell_pledged(trade("BANK", 2, 500))]]
 }
 
-test "the only position is sold whole with the lesser of what meets the call and repays the loan" {
+test "a position is sold whole with the lesser of what meets the call and repays the loan" {
   whole = Action.sell(trade("BANK", 100, 500))
   expect ways_with_loan(50_000, false, 20_000) == [[:deposit(20_000)], [whole]]
   expect ways_with_loan(54_999, false, 20_000)[1] == [whole, :deposit(4999)]
