@@ -33,6 +33,7 @@ test "a refusal is reported, and the journal goes on" with scenarios {
 
 test "an empty journal" with scenarios {
   expect run([]) == CommandResult { stdout: "The journal is empty.\n" }
+  expect run(["", "", ""]) == CommandResult { stdout: "The journal is empty.\n" }
 }
 
 test "an entry out of order stops the run, even past the report's date" with scenarios {
