@@ -25,7 +25,7 @@ fn invested() -> Account {
 }
 
 // Owes 75,000 yen by the 7th, and 35,000 by the 8th.
-fn called_twice() -> Account {
+fn with_two_open_calls() -> Account {
   var account = invested()
   account.close_at(4, 750)
   account.close_at(5, 700)
@@ -41,13 +41,13 @@ test "a call opens only below the maintenance ratio, and asks for the restore ra
 }
 
 test "a price that falls, recovers and falls back is called for once" {
-  var account = called_twice()
+  var account = with_two_open_calls()
   for price in [700, 1000, 700] { account.close_at(6, Price.units(price * 10_000)) }
   expect account.ledger.calls.map(call => call.owed()) == [75_000, 35_000]
 }
 
 test "a full recovery cancels the calls if the policy says so, and a partial one doesn't" {
-  var account = called_twice()
+  var account = with_two_open_calls()
   account.close_at(6, 857, forgiving)
   expect account.ledger.owed() == 110_000
   account.close_at(7, 857.143, forgiving)
@@ -55,13 +55,13 @@ test "a full recovery cancels the calls if the policy says so, and a partial one
 }
 
 test "a call below the urgent ratio is due sooner" {
-  var account = called_twice()
+  var account = with_two_open_calls()
   account.close_at(5, 650)
   expect account.ledger.calls.map(call => call.deadline.due.day) == [7, 8, 6]
 }
 
 test "each way to meet a call is credited with what it takes off the shortfall" {
-  var account = called_twice()
+  var account = with_two_open_calls()
   expect account.act_at(6, 700, :deposit(10_000)) == [10_000]
   expect account.act_at(6, 700, :pledge(lot("BANK", 100))) == [40_000]
   expect account.act_at(6, 700, :sell_pledged(trade("BANK", 100, 500))) == [10_000]
@@ -72,7 +72,7 @@ test "each way to meet a call is credited with what it takes off the shortfall" 
 }
 
 test "a sale at a ruinous price earns no credit, and only the new loss is called" {
-  var account = called_twice()
+  var account = with_two_open_calls()
   expect account.act_at(6, 700, :sell(trade("AUTO", 1000, 400))).is_empty()
   account.close_at(6, 400)
   expect account.ledger.calls.map(call => call.owed()) == [75_000, 35_000, 90_000]
@@ -87,7 +87,7 @@ test "a sale meets its call even if the price rose and fell back in between" {
 }
 
 test "after a recovery, a sale is worth no more than at its own price, and a new loss counts" {
-  var account = called_twice()
+  var account = with_two_open_calls()
   account.close_at(6, 701)
   expect account.act_at(7, 701, :sell(trade("AUTO", 100, 700))) == [21_000]
 
@@ -96,7 +96,7 @@ test "after a recovery, a sale is worth no more than at its own price, and a new
 }
 
 test "nothing can be bought or taken out during a call, so it can't be met by a round trip" {
-  var account = called_twice()
+  var account = with_two_open_calls()
   _ = account.act_at(6, 2000, :pledge(lot("BANK", 1)))
   action =
     each(Action.withdraw(1), Action.release(lot("BANK", 1)), Action.buy(trade("AUTO", 1, 2000)))
@@ -104,7 +104,7 @@ test "nothing can be bought or taken out during a call, so it can't be met by a 
 }
 
 test "a restricted client can sell and withdraw, but can't buy until the restriction ends" {
-  var account = called_twice()
+  var account = with_two_open_calls()
   _ = account.act_at(11, 700, :deposit(1_000_000))
   expect account.act_at(15, 700, :buy(trade("AUTO", 1, 700))) fails :restricted
   _ = account.act_at(15, 700, :sell(trade("AUTO", 1, 700)))

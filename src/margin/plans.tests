@@ -1,19 +1,4 @@
-import ./money { Price }
-import ./samples { auto_at, january, sample_policy, trade }
-
-// Ann is called for 75,000 yen on the 4th, due on the 7th, and again after a close on the 5th. The
-// second call is due on the 8th, or on the 6th if it's urgent.
-fn called_twice(second_close: Price) -> Book {
-  var book = Book(sample_policy, january(4))
-  _ = book.close(auto_at(1000))
-  _ = book.act("ben", :deposit(1))
-  _ = book.act("ann", :deposit(400_000))
-  _ = book.act("ann", :buy(trade("AUTO", 1000, 1000)))
-  _ = book.close(auto_at(750))
-  book.advance_to(january(5))
-  _ = book.close(auto_at(second_close))
-  book
-}
+import ./samples { called_twice, january }
 
 fn outline_on(day: Int, take book: Book) -> List<(Bool, Int, Int)> {
   book.advance_to(january(day))

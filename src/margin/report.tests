@@ -1,17 +1,4 @@
-import ./samples { auto_at, january, lot, sample_policy, trade }
-
-// Ann owes 75,000 yen by the 7th, and an urgent 70,000 by the 6th.
-fn called_twice() -> Book {
-  var book = Book(sample_policy, january(4))
-  _ = book.close(auto_at(1000))
-  _ = book.act("ben", :deposit(1))
-  _ = book.act("ann", :deposit(400_000))
-  _ = book.act("ann", :buy(trade("AUTO", 1000, 1000)))
-  _ = book.close(auto_at(750))
-  book.advance_to(january(5))
-  _ = book.close(auto_at(650))
-  book
-}
+import ./samples { called_twice, january, lot, trade }
 
 fn statements(book: Book) -> List<Statement> {
   var all = List<Statement>()
@@ -20,7 +7,7 @@ fn statements(book: Book) -> List<Statement> {
 }
 
 test "every client has a statement, in order of name" {
-  book = called_twice()
+  book = called_twice(650)
   expect statements(book).map(found => (found.client, found.open_calls.size))
     == [("ann", 2), ("ben", 0)]
   expect statement(book, "ben") == statements(book)[1]
@@ -28,12 +15,12 @@ test "every client has a statement, in order of name" {
 }
 
 test "meeting a newer call takes meeting the older one too" {
-  expect statements(called_twice())[0].open_calls.map(open => open.ways[0])
+  expect statements(called_twice(650))[0].open_calls.map(open => open.ways[0])
     == [[:deposit(75_000)], [:deposit(145_000)]]
 }
 
 test "each call reaches forced selling on its own date, with no close needed" {
-  var book = called_twice()
+  var book = called_twice(650)
   for (day, older, newer) in [(6, false, false), (7, false, true), (8, true, true)] {
     book.advance_to(january(day))
     expect statements(book)[0].open_calls.map(open => open.may_force_sale) == [older, newer]
@@ -41,7 +28,7 @@ test "each call reaches forced selling on its own date, with no close needed" {
 }
 
 test "no way sells a halted security, though one may pledge it" {
-  var book = called_twice()
+  var book = called_twice(650)
   _ = book.act("ann", :pledge(lot("BANK", 100)))
   deposit: Way = [:deposit(35_000)]
   pledge: Way = [:pledge(lot("BANK", 88))]

@@ -1,6 +1,7 @@
 // Values that the tests share.
 import time { Date }
 import ./actions { Lot, Trade }
+import ./book { Book }
 import ./money { PositiveShares, Price }
 import ./policy { Policy, RestrictionRule, UrgentRule }
 import ./portfolio { Prices }
@@ -26,4 +27,18 @@ pub fn lot(symbol: Str, shares: PositiveShares) -> Lot { Lot { symbol, shares } 
 
 pub fn trade(symbol: Str, shares: PositiveShares, price: Price) -> Trade {
   Trade { symbol, shares, price }
+}
+
+// Ann is called for 75,000 yen on the 4th, due on the 7th, and again after a close on the 5th. At
+// 700, the second call is for 35,000 yen by the 8th. At 650, it's an urgent 70,000 by the 6th.
+pub fn called_twice(second_close: Price) -> Book {
+  var book = Book(sample_policy, january(4))
+  _ = book.close(auto_at(1000))
+  _ = book.act("ben", :deposit(1))
+  _ = book.act("ann", :deposit(400_000))
+  _ = book.act("ann", :buy(trade("AUTO", 1000, 1000)))
+  _ = book.close(auto_at(750))
+  book.advance_to(january(5))
+  _ = book.close(auto_at(second_close))
+  book
 }

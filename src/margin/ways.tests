@@ -1,4 +1,4 @@
-import ./money { PositiveShares, Price, Ratio }
+import ./money { PositiveShares, Price }
 import ./portfolio { Holdings }
 import ./samples { auto_at, lot, sample_policy, trade }
 
@@ -8,26 +8,23 @@ const sample = Portfolio {
   pledged: Map.of_pairs([("BANK", 100)]),
 }
 
-fn ways_at(price: Price, needed: PositiveYen, portfolio: Portfolio = sample) -> List<Way> {
-  prices = auto_at(price)
-  ways_to_meet(
-    needed,
-    portfolio,
-    portfolio.value(prices, sample_policy),
-    prices,
-    sample_policy,
-    Set(),
-  )
+fn ways_for(
+  needed: PositiveYen,
+  portfolio: Portfolio = sample,
+  prices: Prices = auto_at(700),
+  policy: Policy = sample_policy,
+) -> List<Way> {
+  ways_to_meet(needed, portfolio, portfolio.value(prices, policy), prices, policy, Set())
 }
 
 test "each way takes just enough shares" {
-  expect ways_at(700, 8400) == [
+  expect ways_for(8400) == [
     [:deposit(8400)],
     [:pledge(lot("BANK", 21))],
     [:sell(trade("AUTO", 40, 700))],
     [:sell_pledged(trade("BANK", 84, 500))],
   ]
-  expect ways_at(700, 8401) == [
+  expect ways_for(8401) == [
     [:deposit(8401)],
     [:pledge(lot("BANK", 22))],
     [:sell(trade("AUTO", 41, 700))],
@@ -35,37 +32,38 @@ test "each way takes just enough shares" {
   ]
 }
 
-fn ways_in_lots(board_lot: PositiveShares, needed: PositiveYen) -> List<Way> {
-  policy = Policy { ..sample_policy, board_lot, board_lot_by_symbol: Map.of_pairs([("BANK", 30)]) }
-  ways_to_meet(needed, sample, sample.value(auto_at(700), policy), auto_at(700), policy, Set())
+// BANK is sold in lots of 30, whatever the others are.
+fn in_lots(board_lot: PositiveShares) -> Policy {
+  Policy { ..sample_policy, board_lot, board_lot_by_symbol: Map.of_pairs([("BANK", 30)]) }
 }
 
 test "a sale is in its symbol's board lots, and a pledge in single shares" {
-  expect ways_in_lots(100, 8401) == [
+  expect ways_for(8401, policy: in_lots(100)) == [
     [:deposit(8401)],
     [:pledge(lot("BANK", 22))],
     [:sell(trade("AUTO", 100, 700))],
     [:sell_pledged(trade("BANK", 90, 500))],
   ]
-  expect ways_in_lots(100, 21_000)[2] == [:sell(trade("AUTO", 100, 700))]
-  expect ways_in_lots(100, 21_001)[2] == [:sell(trade("AUTO", 200, 700))]
+  expect ways_for(21_000, policy: in_lots(100))[2] == [:sell(trade("AUTO", 100, 700))]
+  expect ways_for(21_001, policy: in_lots(100))[2] == [:sell(trade("AUTO", 200, 700))]
 }
 
 test "odd shares are sold only with the whole holding" {
-  expect ways_in_lots(100, 1000)[3] == [:sell_pledged(trade("BANK", 30, 500))]
-  expect ways_in_lots(100, 9001)[3] == [:sell_pledged(trade("BANK", 100, 500))]
-  expect ways_in_lots(each(1001, Int.max_value()), 1)[2] == [:sell(trade("AUTO", 1000, 700))]
+  expect ways_for(1000, policy: in_lots(100))[3] == [:sell_pledged(trade("BANK", 30, 500))]
+  expect ways_for(9001, policy: in_lots(100))[3] == [:sell_pledged(trade("BANK", 100, 500))]
+  expect ways_for(1, policy: in_lots(each(1001, Int.max_value())))[2]
+    == [:sell(trade("AUTO", 1000, 700))]
 }
 
 test "a holding that's too small is sold whole, with a deposit for the rest" {
-  expect ways_at(700, 210_001, Portfolio { ..sample, cash: -800_000 })[2..] == [
+  expect ways_for(210_001, Portfolio { ..sample, cash: -800_000 })[2..] == [
     [:sell(trade("AUTO", 1000, 700)), :deposit(1)],
     [:sell_pledged(trade("BANK", 100, 500)), :deposit(200_001)],
   ]
 }
 
 test "a worthless holding isn't offered for sale if the loan is more than the call" {
-  expect not ways_at(0, 100).any(way => way[0] is :sell(_))
+  expect not ways_for(100, prices: auto_at(0)).any(way => way[0] is :sell(_))
 }
 
 test "a security with no value as collateral isn't offered as a pledge" {
@@ -92,9 +90,8 @@ test "no smaller sale than the reported one would do, at any price up to 3 yen" 
   policy = Policy { ..sample_policy, board_lot: each(1, 2, 5, 12, 13) }
   for hundredths in 1..=300 {
     prices: Prices = Map.of_pairs([("BANK", Price.units(hundredths * 100))])
-    valuation = penny_stock.value(prices, sample_policy)
     for needed in 1..=8 {
-      for way in ways_to_meet(needed, penny_stock, valuation, prices, policy, Set()) {
+      for way in ways_for(needed, penny_stock, prices, policy) {
         [:sell(sale) | :sell_pledged(sale)] = way else continue
         expect sale.shares % policy.board_lot == 0 or sale.shares == 12
         for shares in 1..=sale.shares {
@@ -110,48 +107,37 @@ test "no smaller sale than the reported one would do, at any price up to 3 yen" 
 
 test "one share can meet a call that two wouldn't" {
   portfolio = Portfolio { cash: -100, positions: Map.of_pairs([("AUTO", 11)]) }
-  valuation = portfolio.value(auto_at(1.3), sample_policy)
-  expect ways_to_meet(1, portfolio, valuation, auto_at(1.3), sample_policy, Set())[1]
-    == [:sell(trade("AUTO", 1, 1.3))]
+  expect ways_for(1, portfolio, auto_at(1.3))[1] == [:sell(trade("AUTO", 1, 1.3))]
 }
 
-// The ways for a client whose only holding is 100 shares of BANK, each worth 500 yen.
-fn ways_with_loan(
-  loan: PositiveYen,
-  is_pledged: Bool,
-  needed: PositiveYen,
-  discount: Ratio = 0.2,
-) -> List<Way> {
-  shares: Holdings = Map.of_pairs([("BANK", 100)])
-  portfolio = if is_pledged {
-    Portfolio { cash: -loan, pledged: shares }
-  } else {
-    Portfolio { cash: -loan, positions: shares }
-  }
+// 100 shares, each worth 500 yen.
+const bank: Holdings = Map.of_pairs([("BANK", 100)])
 
-  policy = Policy { ..sample_policy, collateral_discounts: Map.of_pairs([("BANK", discount)]) }
-  ways_to_meet(needed, portfolio, portfolio.value(auto_at(0), policy), auto_at(0), policy, Set())
-    .filter(way => way[0] is not :pledge(_))
-}
+fn bought_with(loan: PositiveYen) -> Portfolio { Portfolio { cash: -loan, positions: bank } }
+fn pledged_for(loan: PositiveYen) -> Portfolio { Portfolio { cash: -loan, pledged: bank } }
 
 test "a deposit or a sale of pledged shares need only repay the loan" {
-  expect ways_with_loan(1000, true, 5000)
-    == [[:deposit(1000)], [:sell_pledged(trade("BANK", 2, 500))]]
-  expect ways_with_loan(1001, true, 5000)
-    == [[:deposit(1001)], [:sell_pledged(trade("BANK", 3, 500))]]
-  expect ways_with_loan(1001, true, 200)
-    == [[:deposit(200)], [:sell_pledged(trade("BANK", 2, 500))]]
+  expect ways_for(5000, pledged_for(1000))
+    == [[:deposit(1000)], [:pledge(lot("BANK", 13))], [:sell_pledged(trade("BANK", 2, 500))]]
+  expect ways_for(5000, pledged_for(1001))
+    == [[:deposit(1001)], [:pledge(lot("BANK", 13))], [:sell_pledged(trade("BANK", 3, 500))]]
+  expect ways_for(200, pledged_for(1001))
+    == [[:deposit(200)], [:pledge(lot("BANK", 1))], [:sell_pledged(trade("BANK", 2, 500))]]
 }
 
 test "a position is sold whole with the lesser of what meets the call and repays the loan" {
   whole = Action.sell(trade("BANK", 100, 500))
-  expect ways_with_loan(50_000, false, 20_000) == [[:deposit(20_000)], [whole]]
-  expect ways_with_loan(54_999, false, 20_000)[1] == [whole, :deposit(4999)]
-  expect ways_with_loan(55_001, false, 20_000)[1] == [whole, :deposit(5000)]
+  expect ways_for(20_000, bought_with(50_000))
+    == [[:deposit(20_000)], [:pledge(lot("BANK", 50))], [whole]]
+  expect ways_for(20_000, bought_with(54_999))[2] == [whole, :deposit(4999)]
+  expect ways_for(20_000, bought_with(55_001))[2] == [whole, :deposit(5000)]
 }
 
 test "a sale that earns no credit is listed just when it makes the deposit smaller" {
-  whole = Action.sell_pledged(trade("BANK", 100, 500))
-  expect ways_with_loan(69_999, true, 20_000, 0) == [[:deposit(20_000)], [whole, :deposit(19_999)]]
-  expect ways_with_loan(70_000, true, 20_000, 0) == [[:deposit(20_000)]]
+  policy = Policy { ..sample_policy, collateral_discounts: Map.of_pairs([("BANK", 0)]) }
+  deposit: Way = [:deposit(20_000)]
+  pledge: Way = [:pledge(lot("BANK", 40))]
+  expect ways_for(20_000, pledged_for(69_999), policy: policy)
+    == [deposit, pledge, [:sell_pledged(trade("BANK", 100, 500)), :deposit(19_999)]]
+  expect ways_for(20_000, pledged_for(70_000), policy: policy) == [deposit, pledge]
 }
