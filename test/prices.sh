@@ -2,11 +2,9 @@
 # Runs the built program, $PROGRAM, on 61 days of prices for 4,000 securities, for 10,000 clients of
 # five holdings each. The report has to be the same, and come in seconds, however they're written.
 set -eu
+. "$(dirname "$0")/policy.sh"
 
-cat > policy.json <<'END'
-{"maintenance_ratio": 0.25, "restore_ratio": 0.3, "initial_ratio": 0.4, "days_to_meet": 2,
- "days_to_forced_selling": 1, "restriction": {"late_calls": 2, "within_days": 365, "lasts_days": 90}}
-END
+write_policy '"days_to_meet": 2'
 
 # Writes the journal with $1 prices to a line. Every price falls by 4 yen a day. Before each line of
 # prices comes each of the further arguments, as a line of that date about its first symbol.

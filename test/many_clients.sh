@@ -1,11 +1,9 @@
 #!/bin/sh
 # Runs the built program, $PROGRAM, on a year of closes for 10,000 clients.
 set -eu
+. "$(dirname "$0")/policy.sh"
 
-cat > policy.json <<'END'
-{"maintenance_ratio": 0.25, "restore_ratio": 0.3, "initial_ratio": 0.4, "days_to_meet": 2,
- "days_to_forced_selling": 1, "restriction": {"late_calls": 2, "within_days": 365, "lasts_days": 90}}
-END
+write_policy '"days_to_meet": 2'
 
 # Everyone borrows 600,000 yen for 1,000 shares. The price falls to 700, where the shortfall is
 # 110,000 yen. Half of the clients then pay that, and the others pay one yen less.

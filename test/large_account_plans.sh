@@ -2,15 +2,9 @@
 # Runs the built program, $PROGRAM, for the plans of an account with 6,000 holdings and 100 calls,
 # and then again with half of those holdings halted.
 set -eu
+. "$(dirname "$0")/policy.sh"
 
-awk 'BEGIN {
-  printf "{\"maintenance_ratio\": 0.25, \"restore_ratio\": 0.3, \"initial_ratio\": 0.4,"
-  printf "\"days_to_meet\": 1, \"days_to_forced_selling\": 1, \"board_lot\": 100,"
-  printf "\"restriction\": {\"late_calls\": 2, \"within_days\": 365, \"lasts_days\": 90},"
-  printf "\"collateral_discounts\": {\"S0000\": 0.5"
-  for (at = 1; at < 3000; at++) printf ",\"S%04d\": 0.5", at
-  print "}}"
-}' > policy.json
+write_policy '"days_to_meet": 1' '"board_lot": 100' "$(half_discounts 3000 S%04d)"
 
 # Ann pledges 1,000 shares of each of 3,000 securities, and borrows 1,000,000 yen to buy as many
 # again. Every price then falls from 1,000 to 700, and on by 1 at each close. A deposit of Ben's

@@ -2,15 +2,9 @@
 # Runs the built program, $PROGRAM, on a million actions in one large account, twice. An action
 # bears on one holding, so they have to take seconds.
 set -eu
+. "$(dirname "$0")/policy.sh"
 
-awk 'BEGIN {
-  printf "{\"maintenance_ratio\": 0.25, \"restore_ratio\": 0.3, \"initial_ratio\": 0.4,"
-  printf "\"days_to_meet\": 2, \"days_to_forced_selling\": 1,"
-  printf "\"restriction\": {\"late_calls\": 2, \"within_days\": 365, \"lasts_days\": 90},"
-  printf "\"collateral_discounts\": {\"S0\": 0.5"
-  for (s = 1; s < 100000; s++) printf ",\"S%d\": 0.5", s
-  print "}}"
-}' > policy.json
+write_policy '"days_to_meet": 2' "$(half_discounts 100000 S%d)"
 
 # $1 is the exit code to expect. A run that's out of time has 124.
 report() {
