@@ -8,7 +8,8 @@ import ./calls {
 import ./money { Yen }
 import ./policy { Deadlines, Policy }
 import ./portfolio {
-  Portfolio, Prices, Valuation, lowest_is_at_most_close, noted_trade_counts_the_same, traded_after,
+  Portfolio, Prices, Valuation, lowest_is_at_most_close, noted_trade_counts_the_same,
+  lowest_traded_after,
 }
 import ./restrictions { Standing, is_on_time, restricts_on }
 
@@ -220,8 +221,8 @@ internal fn Account.act(
 
   // After a recovery, the calls ask for more than is missing. So far as a sale's loss only undoes
   // that recovery, it's been called for already, and mustn't be taken off the credit too.
-  if low_trade is some(trade) and action is not :buy(_) {
-    at_own_price = @portfolio.relief_at_own_price(action, trade, @at_close, prices, policy)
+  if low_trade is not none and action is not :buy(_) {
+    at_own_price = @portfolio.relief_at_own_price(action, @at_close, prices, policy)
     earned = max(earned, min(at_own_price, @ledger.owed() - still_missing))
   }
 
@@ -308,7 +309,7 @@ pub spec fn follows_action(
     and identical(now.portfolio, settled)
     and every symbol: Text {
       now.lowest_traded.get(symbol)
-        == traded_after(symbol, action.trade(), was.lowest_traded, prices)
+        == lowest_traded_after(symbol, action.trade(), was.lowest_traded, prices)
     }
     and was.portfolio.value(prices, policy) returns before
     and now.portfolio.value(prices, policy) returns after

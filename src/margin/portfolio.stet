@@ -59,25 +59,32 @@ pub fn Portfolio.value(self, prices: Prices, policy: Policy) -> Valuation {
   @value_by(policy, symbol => prices.get(symbol))
 }
 
-// The value if no security were above its price in `traded`, or in the latest trade.
+// The value that the firm lends against, with each security at its *lowest price*. That's the least
+// of these three, which have the same names wherever they're passed:
+// - its last close, in `prices`
+// - its price in `lowest_traded`, if the client has traded it for less since that close
+// - its price in `new_trade`, a trade that's being decided and isn't in `lowest_traded` yet
 pub fn Portfolio.value_at_lowest(
   self,
-  latest: Trade?,
-  traded: Prices,
+  new_trade: Trade?,
+  lowest_traded: Prices,
   prices: Prices,
   policy: Policy,
 ) -> Valuation {
-  claim if succeeds { @is_worth_at_lowest(result, latest, traded, prices, policy) }
+  claim if succeeds {
+    @is_worth_at_lowest(result, new_trade, lowest_traded, prices, policy)
+  }
+
   claim if @is_priced(prices, policy) and @is_within_limit(prices, policy) { succeeds }
 
-  @value_by(policy, symbol => lowest_quote(symbol, latest, traded, prices))
+  @value_by(policy, symbol => lowest_quote(symbol, new_trade, lowest_traded, prices))
 }
 
-fn lowest_quote(symbol: Str, latest: Trade?, traded: Prices, prices: Prices) -> Price? {
-  var lowest = try prices.get(symbol)
-  if traded.get(symbol) is some(price) { lowest = min(lowest, price) }
-  if latest is some(trade) and trade.symbol == symbol { lowest = min(lowest, trade.price) }
-  lowest
+fn lowest_quote(symbol: Str, new_trade: Trade?, lowest_traded: Prices, prices: Prices) -> Price? {
+  var price = try prices.get(symbol)
+  if lowest_traded.get(symbol) is some(traded) { price = min(price, traded) }
+  if new_trade is some(trade) and trade.symbol == symbol { price = min(price, trade.price) }
+  price
 }
 
 fn Portfolio.value_by(self, policy: Policy, price_of: fn(Str) -> Price?) -> Valuation {

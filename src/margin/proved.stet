@@ -158,7 +158,7 @@ pub fn paper_gain_is_not_lent_on(take book: Book, client: Str, steps: [Step]) ->
       :halt(symbol) => book.halt(symbol)
       :resume(symbol) => book.resume(symbol)
       :act(who, action) => {
-        spec traded = account_of(book, client).lowest_traded
+        spec lowest_traded = account_of(book, client).lowest_traded
         _ = book.act(who, action) catch _ { continue }
         if who != client { continue }
         if action is :buy(trade) | :sell(trade) | :sell_pledged(trade)
@@ -170,7 +170,7 @@ pub fn paper_gain_is_not_lent_on(take book: Book, client: Str, steps: [Step]) ->
         proof covered_at_higher_prices(
           account_of(book, client).portfolio,
           action.trade(),
-          traded,
+          lowest_traded,
           lowest,
           book.prices,
           book.policy,
@@ -308,10 +308,11 @@ spec fn is_settled_on(day: Date, calls: [Call], at: Int) -> Bool {
 }
 
 // `lowest` has each priced security at no less than the account does, and no more than its close.
-spec fn is_valued_no_higher(lowest: Prices, traded: Prices, prices: Prices) -> Bool {
+spec fn is_valued_no_higher(lowest: Prices, lowest_traded: Prices, prices: Prices) -> Bool {
   every symbol: Text {
     if prices.get(symbol) is some(last) {
-      lowest.get(symbol) is some(least) and min(last, traded.get(symbol) else last) <= least <= last
+      lowest.get(symbol) is some(least)
+        and min(last, lowest_traded.get(symbol) else last) <= least <= last
     } else {
       not lowest.has(symbol)
     }

@@ -80,16 +80,16 @@ fn set_shares(edit holdings: Holdings, symbol: Str, shares: Shares) {
     }
   }
 
-  claim every latest: Trade? {
-    every traded: Prices {
+  claim every new_trade: Trade? {
+    every lowest_traded: Prices {
       every prices: Prices {
-        price = lowest_price(symbol, latest, traded, prices)
-        lowest_positions(holdings, latest, traded, prices)
-              - lowest_positions(old holdings, latest, traded, prices)
+        price = lowest_price(symbol, new_trade, lowest_traded, prices)
+        lowest_positions(holdings, new_trade, lowest_traded, prices)
+              - lowest_positions(old holdings, new_trade, lowest_traded, prices)
             == yen_for(shares, price) - yen_for(was, price)
           and every policy: Policy {
-            lowest_pledges(holdings, latest, traded, prices, policy)
-                - lowest_pledges(old holdings, latest, traded, prices, policy)
+            lowest_pledges(holdings, new_trade, lowest_traded, prices, policy)
+                - lowest_pledges(old holdings, new_trade, lowest_traded, prices, policy)
               == pledge_at(symbol, shares, price, policy) - pledge_at(symbol, was, price, policy)
           }
       }
@@ -169,37 +169,38 @@ pub fn Portfolio.value_after(
   )
 }
 
-// The same for `lowest`, the portfolio's value at the lowest prices, which the action may lower.
+// The same for `at_lowest`, the portfolio's `value_at_lowest`. If the action is a trade, its own
+// price counts too.
 pub fn Portfolio.lowest_value_after(
   self,
   action: Action,
-  lowest: Valuation,
-  traded: Prices,
+  at_lowest: Valuation,
+  lowest_traded: Prices,
   prices: Prices,
   policy: Policy,
 ) -> Valuation {
   proved require @is_priced(prices, policy) and @is_within_limit(prices, policy)
-  proved require @is_worth_at_lowest(lowest, none, traded, prices, policy)
+  proved require @is_worth_at_lowest(at_lowest, none, lowest_traded, prices, policy)
 
   claim if @after(action) returns next
       and next.is_priced(prices, policy)
       and next.is_within_limit(prices, policy) {
-    succeeds and next.is_worth_at_lowest(result, action.trade(), traded, prices, policy)
+    succeeds and next.is_worth_at_lowest(result, action.trade(), lowest_traded, prices, policy)
   }
 
   claim if fails and @can_offer(action, prices, policy) { fails Refusal.too_large }
 
   proof stake_is_part_of_value(self, action, prices, policy)
   proof if @after(action) returns next {
-    lowest_is_at_most_close(next, action.trade(), traded, prices, policy)
+    lowest_is_at_most_close(next, action.trade(), lowest_traded, prices, policy)
   }
 
   stake = @stake(action)
-  was = stake.value_by(policy, symbol => lowest_quote(symbol, none, traded, prices))
+  was = stake.value_by(policy, symbol => lowest_quote(symbol, none, lowest_traded, prices))
   now = stake.after(action)
-    .value_by(policy, symbol => lowest_quote(symbol, action.trade(), traded, prices))
-  proof stake_moves_lowest_value(self, action, was, now, traded, prices, policy)
-  lowest.replacing(was, now)
+    .value_by(policy, symbol => lowest_quote(symbol, action.trade(), lowest_traded, prices))
+  proof stake_moves_lowest_value(self, action, was, now, lowest_traded, prices, policy)
+  at_lowest.replacing(was, now)
 }
 
 // What a sale would take off the shortfall if its security had closed at the sale's own price.
@@ -207,24 +208,26 @@ pub fn Portfolio.lowest_value_after(
 pub fn Portfolio.relief_at_own_price(
   self,
   sale: Action,
-  trade: Trade,
   value: Valuation,
   prices: Prices,
   policy: Policy,
 ) -> Int {
-  proved require sale == :sell(trade) or sale == :sell_pledged(trade)
-  proved require prices.get(trade.symbol) is some(last) and trade.price <= last
+  proved require sale is :sell(trade) | :sell_pledged(trade)
+    and prices.get(trade.symbol) is some(last)
+    and trade.price <= last
   proved require @is_worth(value, prices, policy)
 
   claim if @after(sale) returns _ { succeeds }
   claim if fails and @can_offer(sale, prices, policy) { fails Refusal.too_large }
   claim if succeeds
+      and sale.trade() is some(trade)
       and @after(sale) returns next
       and @value_at_trade(trade, prices, policy) returns unsold
       and next.value_at_trade(trade, prices, policy) returns sold {
     result == unsold.shortfall(policy.restore_ratio) - sold.shortfall(policy.restore_ratio)
   }
 
+  trade = sale.trade() else panic("a sale is a trade")
   proof action_moves_one_holding(self, sale, Map(), prices, policy)
   proof trade_moves_one_price(self, trade, Map(), prices, policy)
   proof lowest_is_at_most_close(self, none, Map(), prices, policy)

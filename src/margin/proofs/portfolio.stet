@@ -34,8 +34,8 @@ pub proof fn lower_prices_leave_more_missing(
 // A portfolio that has a ratio at the lowest prices has it at any prices from there to the close.
 pub proof fn covered_at_higher_prices(
   portfolio: Portfolio,
-  latest: Trade?,
-  traded: Prices,
+  new_trade: Trade?,
+  lowest_traded: Prices,
   market: Prices,
   prices: Prices,
   policy: Policy,
@@ -43,13 +43,13 @@ pub proof fn covered_at_higher_prices(
   require portfolio.is_priced(prices, policy), portfolio.is_within_limit(prices, policy)
   require every symbol: Text {
     market.has(symbol) == prices.has(symbol)
-      and lowest_price(symbol, latest, traded, prices)
+      and lowest_price(symbol, new_trade, lowest_traded, prices)
         <= (market.get(symbol) else 0)
         <= (prices.get(symbol) else 0)
   }
 
   claim portfolio.is_priced(market, policy), portfolio.is_within_limit(market, policy)
-  claim if portfolio.value_at_lowest(latest, traded, prices, policy) returns low
+  claim if portfolio.value_at_lowest(new_trade, lowest_traded, prices, policy) returns low
       and portfolio.value(market, policy) returns high
       and not low.is_below(policy.initial_ratio) {
     not high.is_below(policy.initial_ratio)
@@ -58,7 +58,7 @@ pub proof fn covered_at_higher_prices(
   prove positions_value(portfolio.positions, market) <= positions_value(portfolio.positions, prices)
   prove pledges_value(portfolio.pledged, market, policy)
     <= pledges_value(portfolio.pledged, prices, policy)
-  prove if portfolio.value_at_lowest(latest, traded, prices, policy) returns low {
+  prove if portfolio.value_at_lowest(new_trade, lowest_traded, prices, policy) returns low {
     low.positions <= positions_value(portfolio.positions, market)
       and low.pledged <= pledges_value(portfolio.pledged, market, policy)
   }

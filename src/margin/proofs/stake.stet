@@ -5,28 +5,28 @@ part of portfolio
 proof fn trade_moves_one_price(
   portfolio: Portfolio,
   trade: Trade,
-  traded: Prices,
+  lowest_traded: Prices,
   prices: Prices,
   policy: Policy,
 ) {
-  spec was = lowest_price(trade.symbol, none, traded, prices)
-  spec now = lowest_price(trade.symbol, trade, traded, prices)
+  spec was = lowest_price(trade.symbol, none, lowest_traded, prices)
+  spec now = lowest_price(trade.symbol, trade, lowest_traded, prices)
   spec bought = held(portfolio.positions, trade.symbol)
   spec pledged = held(portfolio.pledged, trade.symbol)
 
-  claim lowest_positions(portfolio.positions, trade, traded, prices) - yen_for(bought, now)
-    == lowest_positions(portfolio.positions, none, traded, prices) - yen_for(bought, was)
-  claim lowest_pledges(portfolio.pledged, trade, traded, prices, policy)
+  claim lowest_positions(portfolio.positions, trade, lowest_traded, prices) - yen_for(bought, now)
+    == lowest_positions(portfolio.positions, none, lowest_traded, prices) - yen_for(bought, was)
+  claim lowest_pledges(portfolio.pledged, trade, lowest_traded, prices, policy)
       - pledge_at(trade.symbol, pledged, now, policy)
-    == lowest_pledges(portfolio.pledged, none, traded, prices, policy)
+    == lowest_pledges(portfolio.pledged, none, lowest_traded, prices, policy)
       - pledge_at(trade.symbol, pledged, was, policy)
 
   if portfolio.positions.position(trade.symbol) is some(at) {
     sum_differs_at(
       portfolio.positions.entry_list(),
       at,
-      each => yen_for(each.value, lowest_price(each.key, trade, traded, prices)),
-      each => yen_for(each.value, lowest_price(each.key, none, traded, prices)),
+      each => yen_for(each.value, lowest_price(each.key, trade, lowest_traded, prices)),
+      each => yen_for(each.value, lowest_price(each.key, none, lowest_traded, prices)),
     )
   }
 
@@ -37,10 +37,15 @@ proof fn trade_moves_one_price(
       each => pledge_at(
         each.key,
         each.value,
-        lowest_price(each.key, trade, traded, prices),
+        lowest_price(each.key, trade, lowest_traded, prices),
         policy,
       ),
-      each => pledge_at(each.key, each.value, lowest_price(each.key, none, traded, prices), policy),
+      each => pledge_at(
+        each.key,
+        each.value,
+        lowest_price(each.key, none, lowest_traded, prices),
+        policy,
+      ),
     )
   }
 }
@@ -48,62 +53,62 @@ proof fn trade_moves_one_price(
 // The value at the lowest prices is at most that at the close, and the same if no price is lower.
 pub proof fn lowest_is_at_most_close(
   portfolio: Portfolio,
-  latest: Trade?,
-  traded: Prices,
+  new_trade: Trade?,
+  lowest_traded: Prices,
   prices: Prices,
   policy: Policy,
 ) {
-  spec positions = lowest_positions(portfolio.positions, latest, traded, prices)
-  spec pledged = lowest_pledges(portfolio.pledged, latest, traded, prices, policy)
+  spec positions = lowest_positions(portfolio.positions, new_trade, lowest_traded, prices)
+  spec pledged = lowest_pledges(portfolio.pledged, new_trade, lowest_traded, prices, policy)
 
   claim positions <= positions_value(portfolio.positions, prices)
   claim pledged <= pledges_value(portfolio.pledged, prices, policy)
-  claim if traded.is_empty()
-      and (if latest is some(trade) { trade.price >= (prices.get(trade.symbol) else 0) }) {
+  claim if lowest_traded.is_empty()
+      and (if new_trade is some(trade) { trade.price >= (prices.get(trade.symbol) else 0) }) {
     positions == positions_value(portfolio.positions, prices)
       and pledged == pledges_value(portfolio.pledged, prices, policy)
   }
 }
 
-// Once the latest trade is among the others, the value is the same without it.
+// Once the new trade is noted among the others, the value is the same without it.
 pub proof fn noted_trade_counts_the_same(
   portfolio: Portfolio,
-  latest: Trade?,
-  traded: Prices,
+  new_trade: Trade?,
+  lowest_traded: Prices,
   noted: Prices,
   prices: Prices,
   policy: Policy,
 ) {
   require every symbol: Text {
-    noted.get(symbol) == traded_after(symbol, latest, traded, prices)
+    noted.get(symbol) == lowest_traded_after(symbol, new_trade, lowest_traded, prices)
   }
 
   claim lowest_positions(portfolio.positions, none, noted, prices)
-    == lowest_positions(portfolio.positions, latest, traded, prices)
+    == lowest_positions(portfolio.positions, new_trade, lowest_traded, prices)
   claim lowest_pledges(portfolio.pledged, none, noted, prices, policy)
-    == lowest_pledges(portfolio.pledged, latest, traded, prices, policy)
+    == lowest_pledges(portfolio.pledged, new_trade, lowest_traded, prices, policy)
 }
 
 // An action changes the value at the lowest prices by that of the shares that it moves.
 proof fn action_moves_one_holding(
   portfolio: Portfolio,
   action: Action,
-  traded: Prices,
+  lowest_traded: Prices,
   prices: Prices,
   policy: Policy,
 ) {
-  spec latest = action.trade()
+  spec new_trade = action.trade()
 
   claim if portfolio.after(action) returns next {
     if action.symbol() is some(symbol) {
-      price = lowest_price(symbol, latest, traded, prices)
-      lowest_positions(next.positions, latest, traded, prices)
+      price = lowest_price(symbol, new_trade, lowest_traded, prices)
+      lowest_positions(next.positions, new_trade, lowest_traded, prices)
             - yen_for(held(next.positions, symbol), price)
-          == lowest_positions(portfolio.positions, latest, traded, prices)
+          == lowest_positions(portfolio.positions, new_trade, lowest_traded, prices)
             - yen_for(held(portfolio.positions, symbol), price)
-        and lowest_pledges(next.pledged, latest, traded, prices, policy)
+        and lowest_pledges(next.pledged, new_trade, lowest_traded, prices, policy)
             - pledge_at(symbol, held(next.pledged, symbol), price, policy)
-          == lowest_pledges(portfolio.pledged, latest, traded, prices, policy)
+          == lowest_pledges(portfolio.pledged, new_trade, lowest_traded, prices, policy)
             - pledge_at(symbol, held(portfolio.pledged, symbol), price, policy)
     } else {
       identical(next.positions, portfolio.positions) and identical(next.pledged, portfolio.pledged)
@@ -136,41 +141,41 @@ proof fn stake_moves_lowest_value(
   action: Action,
   was: Valuation,
   now: Valuation,
-  traded: Prices,
+  lowest_traded: Prices,
   prices: Prices,
   policy: Policy,
 ) {
-  require is_lowest_value(was, portfolio.stake(action), none, traded, prices, policy)
+  require is_lowest_value(was, portfolio.stake(action), none, lowest_traded, prices, policy)
   require if portfolio.after(action) returns next {
-    is_lowest_value(now, next.stake(action), action.trade(), traded, prices, policy)
+    is_lowest_value(now, next.stake(action), action.trade(), lowest_traded, prices, policy)
   }
 
   claim if portfolio.after(action) returns next {
-    lowest_positions(next.positions, action.trade(), traded, prices) - now.positions
-      == lowest_positions(portfolio.positions, none, traded, prices) - was.positions
+    lowest_positions(next.positions, action.trade(), lowest_traded, prices) - now.positions
+      == lowest_positions(portfolio.positions, none, lowest_traded, prices) - was.positions
   }
 
   claim if portfolio.after(action) returns next {
-    lowest_pledges(next.pledged, action.trade(), traded, prices, policy) - now.pledged
-      == lowest_pledges(portfolio.pledged, none, traded, prices, policy) - was.pledged
+    lowest_pledges(next.pledged, action.trade(), lowest_traded, prices, policy) - now.pledged
+      == lowest_pledges(portfolio.pledged, none, lowest_traded, prices, policy) - was.pledged
   }
 
-  action_moves_one_holding(portfolio, action, traded, prices, policy)
+  action_moves_one_holding(portfolio, action, lowest_traded, prices, policy)
   if action.trade() is some(trade) {
-    trade_moves_one_price(portfolio, trade, traded, prices, policy)
+    trade_moves_one_price(portfolio, trade, lowest_traded, prices, policy)
   }
 }
 
 spec fn is_lowest_value(
   value: Valuation,
   stake: Stake,
-  latest: Trade?,
-  traded: Prices,
+  new_trade: Trade?,
+  lowest_traded: Prices,
   prices: Prices,
   policy: Policy,
 ) -> Bool {
   symbol = stake.symbol else return value.positions == 0 and value.pledged == 0
-  price = lowest_price(symbol, latest, traded, prices)
+  price = lowest_price(symbol, new_trade, lowest_traded, prices)
   value.positions == yen_for(stake.bought, price)
     and value.pledged == pledge_at(symbol, stake.pledged, price, policy)
 }

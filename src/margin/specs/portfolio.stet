@@ -55,55 +55,72 @@ pub spec fn Portfolio.is_worth(self, value: Valuation, prices: Prices, policy: P
     and value.pledged == pledges_value(@pledged, prices, policy)
 }
 
-// The lowest price below the last close at which a security has been traded, once `latest` is.
-pub spec fn traded_after(symbol: Str, latest: Trade?, traded: Prices, prices: Prices) -> Price? {
-  if latest is some(trade)
+// What `lowest_traded` has for a security once `new_trade` is added to it. Only a price below the
+// last close is kept.
+pub spec fn lowest_traded_after(
+  symbol: Str,
+  new_trade: Trade?,
+  lowest_traded: Prices,
+  prices: Prices,
+) -> Price? {
+  if new_trade is some(trade)
       and trade.symbol == symbol
       and trade.price < (prices.get(symbol) else 0) {
-    min(trade.price, traded.get(symbol) else trade.price)
+    min(trade.price, lowest_traded.get(symbol) else trade.price)
   } else {
-    traded.get(symbol)
+    lowest_traded.get(symbol)
   }
 }
 
-pub spec fn lowest_price(symbol: Str, latest: Trade?, traded: Prices, prices: Prices) -> Price {
+// A security's lowest price, as `value_at_lowest` describes it.
+pub spec fn lowest_price(
+  symbol: Str,
+  new_trade: Trade?,
+  lowest_traded: Prices,
+  prices: Prices,
+) -> Price {
   last = prices.get(symbol) else 0
-  min(last, traded_after(symbol, latest, traded, prices) else last)
+  min(last, lowest_traded_after(symbol, new_trade, lowest_traded, prices) else last)
 }
 
 spec fn lowest_positions(
   positions: Holdings,
-  latest: Trade?,
-  traded: Prices,
+  new_trade: Trade?,
+  lowest_traded: Prices,
   prices: Prices,
 ) -> Int {
   positions.entry_list()
-    .sum(each => yen_for(each.value, lowest_price(each.key, latest, traded, prices)))
+    .sum(each => yen_for(each.value, lowest_price(each.key, new_trade, lowest_traded, prices)))
 }
 
 spec fn lowest_pledges(
   pledged: Holdings,
-  latest: Trade?,
-  traded: Prices,
+  new_trade: Trade?,
+  lowest_traded: Prices,
   prices: Prices,
   policy: Policy,
 ) -> Int {
   pledged.entry_list().sum(
-    each => pledge_at(each.key, each.value, lowest_price(each.key, latest, traded, prices), policy)
+    each => pledge_at(
+      each.key,
+      each.value,
+      lowest_price(each.key, new_trade, lowest_traded, prices),
+      policy,
+    )
   )
 }
 
 pub spec fn Portfolio.is_worth_at_lowest(
   self,
   value: Valuation,
-  latest: Trade?,
-  traded: Prices,
+  new_trade: Trade?,
+  lowest_traded: Prices,
   prices: Prices,
   policy: Policy,
 ) -> Bool {
   value.cash == @cash
-    and value.positions == lowest_positions(@positions, latest, traded, prices)
-    and value.pledged == lowest_pledges(@pledged, latest, traded, prices, policy)
+    and value.positions == lowest_positions(@positions, new_trade, lowest_traded, prices)
+    and value.pledged == lowest_pledges(@pledged, new_trade, lowest_traded, prices, policy)
 }
 
 // `market` has the trade's security at the trade's price, and every other at its last close.
