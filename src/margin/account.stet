@@ -226,12 +226,12 @@ internal fn Account.act(
     earned = max(earned, min(at_own_price, @ledger.owed() - still_missing))
   }
 
-  // An account that was repaid already has no open call to look for.
-  prove if @portfolio.is_repaid() {
+  // An account that had no loan has no open call to look for.
+  prove if not @portfolio.has_loan() {
     every call in @ledger.calls { call.status is not :open }
   }
 
-  had_loan = not @portfolio.is_repaid()
+  had_loan = @portfolio.has_loan()
   @portfolio.settle(action)
   @at_close = after
   @at_lowest = lowest
@@ -248,12 +248,12 @@ internal fn Account.act(
     prices,
     policy,
   )
-  repays = had_loan and @portfolio.is_repaid()
+  repays = had_loan and not @portfolio.has_loan()
   settle_calls(edit @ledger, max(earned, 0), repays, today)
 }
 
 fn settle_calls(edit ledger: Ledger, earned: Yen, repays: Bool, today: Date) -> Outcome {
-  claim is_credited(earned, repays, old ledger, ledger, result, today)
+  claim is_credited(earned, not repays, old ledger, ledger, result, today)
 
   credits = ledger.credit(earned, today)
   if not repays { return Outcome { credits } }
@@ -325,23 +325,23 @@ pub spec fn follows_action(
             at_own_price = unsold.shortfall(ratio) - sold.shortfall(ratio)
             most = was.ledger.unmet() - after.shortfall(ratio)
             amount = max(taken_off, min(at_own_price, most))
-            is_credited(amount, settled.is_repaid(), was.ledger, now.ledger, outcome, today)
+            is_credited(amount, settled.has_loan(), was.ledger, now.ledger, outcome, today)
           }
       } else {
-        is_credited(taken_off, settled.is_repaid(), was.ledger, now.ledger, outcome, today)
+        is_credited(taken_off, settled.has_loan(), was.ledger, now.ledger, outcome, today)
       }
     }
 }
 
 spec fn is_credited(
   amount: Int,
-  is_repaid: Bool,
+  leaves_loan: Bool,
   was: Ledger,
   now: Ledger,
   outcome: Outcome,
   today: Date,
 ) -> Bool {
-  if_unmet: Status = if is_repaid { :repaid(today) } else { :open }
+  if_unmet: Status = if leaves_loan { :open } else { :repaid(today) }
   outcome.credits.sum(credit => credit.yen) == min(max(amount, 0), was.unmet())
     and shares_out(was.calls, now.calls, amount, today, if_unmet)
     and itemizes(outcome.credits, was.calls, now.calls)

@@ -77,7 +77,7 @@ fn follow(take book: Book, steps: [Action], call: Int) -> Bool {
 
   account = book.accounts["ann"]
   status = account.ledger.calls[call - 1].status
-  expect status is :met(_) or (status is :repaid(_) and account.portfolio.is_repaid())
+  expect status is :met(_) or (status is :repaid(_) and not account.portfolio.has_loan())
   true
 }
 

@@ -19,11 +19,10 @@ pub data Portfolio {
   pledged: Holdings = Map(),    // Deposited as collateral.
 }
 
-// Whether the client has no loan, whatever they hold.
-pub fn Portfolio.is_repaid(self) -> Bool {
-  claim result == (@cash >= 0)
+pub fn Portfolio.has_loan(self) -> Bool {
+  claim result == (@cash < 0)
 
-  @cash >= 0
+  @cash < 0
 }
 
 // `pledged` is after discounts.

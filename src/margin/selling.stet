@@ -106,7 +106,7 @@ internal fn steps_to_meet(
   halted: Set<Text>,
 ) -> List<Action> {
   proved require valuation.positions == positions_value(portfolio.positions, prices)
-  proved require not portfolio.is_repaid()
+  proved require portfolio.has_loan()
 
   claim are_just_enough(result, needed, portfolio, prices, policy, halted)
 

@@ -129,7 +129,7 @@ test "the steps agree with the model" {
       pledged: some_holdings(edit rng),
     }
 
-    if portfolio.is_repaid() { continue }
+    if not portfolio.has_loan() { continue }
     needed = 1 + rng.below([5, 30, 100][rng.below(3)])
     halted = Set.of(closes.keys().filter(_ => has_halts and rng.below(3) == 0))
     expect steps_to_meet(needed, portfolio, portfolio.value(closes, policy), closes, policy, halted)

@@ -94,7 +94,7 @@ internal fn ways_to_meet(
 ) -> List<Way> {
   proved require portfolio.is_priced(prices, policy), portfolio.is_within_limit(prices, policy)
   proved require valuation.positions == positions_value(portfolio.positions, prices)
-  proved require not portfolio.is_repaid()
+  proved require portfolio.has_loan()
 
   claim result.first() is some([:deposit(_)])
   claim every way in result { is_just_enough(way, needed, portfolio, prices, policy) }

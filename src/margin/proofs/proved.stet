@@ -22,17 +22,17 @@ fn pay_toward(edit book: Book, client: Str, action: Action, at: Int) {
   claim if succeeds {
     now = account_of(book, client)
     now.portfolio.cash == portfolio.cash + cash_paid_in(action)
-      and if now.portfolio.is_repaid() {
-        is_settled_on(book.today, now.ledger.calls, at)
-      } else {
+      and if now.portfolio.has_loan() {
         comes_nearer(before, now.ledger.calls, relief, at, book.today)
+      } else {
+        is_settled_on(book.today, now.ledger.calls, at)
       }
   }
 
   proof relief_is_exact(portfolio, action, book.prices, book.policy)
   _ = book.act(client, action)
   prove portfolio.after(action) returns next and identical(account_of(book, client).portfolio, next)
-  proof if not account_of(book, client).portfolio.is_repaid() {
+  proof if account_of(book, client).portfolio.has_loan() {
     needed_falls(before, calls_of(book, client), relief, at, book.today)
   }
 }
