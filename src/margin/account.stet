@@ -196,67 +196,134 @@ internal fn Account.act(
     follows_action(was, self, action, result, today, prices, policy)
   }
 
-  if action is :buy(_) and @standing(today, policy).is_restricted() { fail Refusal.restricted }
-  if not action.meets_calls() and @ledger.owed() > 0 { fail Refusal.call_is_open }
+  if @bar_to(action, today, policy) is some(refusal) { fail refusal }
 
-  after = @portfolio.value_after(action, @at_close, prices, policy)
-  proof if @portfolio.after(action) returns next {
-    lowest_is_at_most_close(next, action.trade(), @lowest_traded, prices, policy)
+  at_close = @portfolio.value_after(action, @at_close, prices, policy)
+  at_lowest = @lowest_value_after(action, at_close, prices, policy)
+  if borrows_too_much(action, at_lowest, policy) { fail Refusal.below_initial_ratio }
+
+  earned = @earned_by(action, at_close, prices, policy)
+  had_loan = @portfolio.has_loan()
+  @portfolio.settle(action)
+  @at_close = at_close
+  @at_lowest = at_lowest
+  note_low_price(edit @lowest_traded, action, prices)
+  settle_calls(edit @ledger, earned, had_loan, @portfolio.has_loan(), today)
+}
+
+// Why the client may take no action of this kind today, whatever its amount.
+fn Account.bar_to(self, action: Action, today: Date, policy: Policy) -> Refusal? {
+  if action is :buy(_) and @standing(today, policy).is_restricted() { return :restricted }
+  if not action.meets_calls() and @ledger.owed() > 0 { return :call_is_open }
+  none
+}
+
+// The last close may be well above the client's own trades, and the firm doesn't lend on the gap.
+fn borrows_too_much(action: Action, at_lowest: Valuation, policy: Policy) -> Bool {
+  not action.meets_calls() and at_lowest.is_below(policy.initial_ratio)
+}
+
+// What an action would leave at the lowest prices, given what it would leave `at_close`.
+fn Account.lowest_value_after(
+  self,
+  action: Action,
+  at_close: Valuation,
+  prices: Prices,
+  policy: Policy,
+) -> Valuation {
+  proved require @is_valued_at(prices, policy)
+  proved require if @portfolio.after(action) returns next {
+    next.is_worth(at_close, prices, policy)
   }
 
-  low_trade = trade_below_close(action, prices)
-  lowest = if @lowest_traded.is_empty() and low_trade is none {
-    after
-  } else {
-    @portfolio.lowest_value_after(action, @at_lowest, @lowest_traded, prices, policy)
+  claim if @portfolio.after(action) returns next {
+    succeeds and next.is_worth_at_lowest(result, action.trade(), @lowest_traded, prices, policy)
   }
 
-  // The last close may be well above the client's own trades, and the firm doesn't lend on the gap.
-  if not action.meets_calls() and lowest.is_below(policy.initial_ratio) {
-    fail Refusal.below_initial_ratio
+  claim if fails and @portfolio.can_offer(action, prices, policy) { fails Refusal.too_large }
+
+  // With no trade below a close, this one included, every security's lowest price is its close. So
+  // the two values are the same, and most actions needn't work out a second.
+  if @lowest_traded.is_empty() and trade_below_close(action, prices) is none {
+    proof if @portfolio.after(action) returns next {
+      lowest_is_at_most_close(next, action.trade(), @lowest_traded, prices, policy)
+    }
+
+    return at_close
   }
 
-  still_missing = after.shortfall(policy.restore_ratio)
-  var earned = @at_close.shortfall(policy.restore_ratio) - still_missing
+  @portfolio.lowest_value_after(action, @at_lowest, @lowest_traded, prices, policy)
+}
+
+// The credit that an action would earn, given the value that it would leave `at_close`.
+fn Account.earned_by(
+  self,
+  action: Action,
+  at_close: Valuation,
+  prices: Prices,
+  policy: Policy,
+) -> Int {
+  proved require @is_valued_at(prices, policy)
+
+  still_missing = at_close.shortfall(policy.restore_ratio)
+  taken_off = @at_close.shortfall(policy.restore_ratio) - still_missing
+  if action is :buy(_) or trade_below_close(action, prices) is none { return taken_off }
 
   // After a recovery, the calls ask for more than is missing. So far as a sale's loss only undoes
   // that recovery, it's been called for already, and mustn't be taken off the credit too.
-  if low_trade is not none and action is not :buy(_) {
-    at_own_price = @portfolio.relief_at_own_price(action, @at_close, prices, policy)
-    earned = max(earned, min(at_own_price, @ledger.owed() - still_missing))
-  }
-
-  // An account that had no loan has no open call to look for.
-  prove if not @portfolio.has_loan() {
-    every call in @ledger.calls { call.status is not :open }
-  }
-
-  had_loan = @portfolio.has_loan()
-  @portfolio.settle(action)
-  @at_close = after
-  @at_lowest = lowest
-  if low_trade is some(trade) {
-    @lowest_traded[trade.symbol] =
-      min(trade.price, @lowest_traded.get(trade.symbol) else trade.price)
-  }
-
-  proof noted_trade_counts_the_same(
-    @portfolio,
-    action.trade(),
-    was.lowest_traded,
-    @lowest_traded,
-    prices,
-    policy,
-  )
-  repays = had_loan and not @portfolio.has_loan()
-  settle_calls(edit @ledger, max(earned, 0), repays, today)
+  at_own_price = @portfolio.relief_at_own_price(action, @at_close, prices, policy)
+  max(taken_off, min(at_own_price, @ledger.owed() - still_missing))
 }
 
-fn settle_calls(edit ledger: Ledger, earned: Yen, repays: Bool, today: Date) -> Outcome {
-  claim is_credited(earned, not repays, old ledger, ledger, result, today)
+fn note_low_price(edit lowest_traded: Prices, action: Action, prices: Prices) {
+  claim every symbol: Text {
+    lowest_traded.get(symbol)
+      == lowest_traded_after(symbol, action.trade(), old lowest_traded, prices)
+  }
 
-  credits = ledger.credit(earned, today)
-  if not repays { return Outcome { credits } }
+  // A value that counted the action's own price is still right once that's among the others.
+  claim every portfolio: Portfolio {
+    every policy: Policy {
+      every value: Valuation {
+        portfolio.is_worth_at_lowest(value, none, lowest_traded, prices, policy)
+          == portfolio.is_worth_at_lowest(value, action.trade(), old lowest_traded, prices, policy)
+      }
+    }
+  } by {
+    noted_trade_counts_the_same(
+      portfolio,
+      action.trade(),
+      old lowest_traded,
+      lowest_traded,
+      prices,
+      policy,
+    )
+  }
+
+  trade = trade_below_close(action, prices) else return
+  lowest_traded[trade.symbol] = min(trade.price, lowest_traded.get(trade.symbol) else trade.price)
+}
+
+// Credits the calls with what an action earned, and ends the rest if it repaid the loan.
+fn settle_calls(
+  edit ledger: Ledger,
+  earned: Int,
+  had_loan: Bool,
+  has_loan: Bool,
+  today: Date,
+) -> Outcome {
+  proved require had_loan or ledger.unmet() == 0
+
+  claim is_credited(earned, has_loan, old ledger, ledger, result, today)
+  claim adds_up(old ledger, ledger, result)
+
+  // A client who had no loan has no open call to look for.
+  prove if not had_loan {
+    every call in ledger.calls { call.status is not :open }
+  }
+
+  credits = ledger.credit(max(earned, 0), today)
+  if has_loan or not had_loan { return Outcome { credits } }
 
   spec credited = ledger.calls
   repaid = ledger.repay_open(today)
