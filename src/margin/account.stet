@@ -20,7 +20,7 @@ pub type Account {
   pub readonly lowest_traded: Prices = Map(),
   // The portfolio's value at the last closing prices, and with `lowest_traded` in their place. Each
   // close works these out afresh, and an action only adjusts them.
-  at_close: Valuation = worthless,
+  pub readonly at_close: Valuation = worthless,
   at_lowest: Valuation = worthless,
 }
   // No call stays open for a client with no loan.

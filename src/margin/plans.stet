@@ -114,12 +114,10 @@ fn plan_through(at: Int, is_forced: Bool, book: Book, client: Str, account: Acco
     result.steps, result.needed, account.portfolio, book.prices, book.policy, book.halted,
   )
 
-  valuation = account.portfolio.value(book.prices, book.policy) catch _ {
-    panic("a book takes no action or price that would leave an account without a value")
-  }
-
   calls = account.ledger.calls
   needed = calls[..at + 1].sum(call => call.owed())
-  steps = steps_to_meet(needed, account.portfolio, valuation, book.prices, book.policy, book.halted)
+  steps = steps_to_meet(
+    needed, account.portfolio, account.at_close, book.prices, book.policy, book.halted,
+  )
   Plan { client, is_forced, through_call: calls[at].number, needed, steps }
 }

@@ -85,10 +85,7 @@ fn describe(book: Book, client: Str, account: Account) -> Statement {
     if open.may_force_sale { book.today > open.call.deadline.due }
   }
 
-  valuation = account.portfolio.value(book.prices, book.policy) catch _ {
-    panic("a book takes no action or price that would leave an account without a value")
-  }
-
+  valuation = account.at_close
   var open_calls = List<OpenCall>(), needed = 0
   for at, call in account.ledger.calls {
     invariant needed == account.ledger.calls[..at].sum(older => older.owed())
