@@ -19,11 +19,7 @@ pub type Book {
   claim every method { @today >= old @today and identical(@policy, old @policy) }
   // Every call has one of the policy's deadlines, counted from the day that it opened.
   claim every _, account in @accounts { has_policy_deadlines(account, @policy) }
-  // Every account can be valued, so there's always a statement for it.
-  claim every _, account in @accounts {
-    account.portfolio.is_priced(@prices, @policy)
-      and account.portfolio.is_within_limit(@prices, @policy)
-  }
+  // Every account has a value, which it keeps, so there's always a statement for it.
   claim every _, account in @accounts { account.is_valued_at(@prices, @policy) }
   // No account is lost, and the date on a call that has ended is the day that it happened.
   claim every method {

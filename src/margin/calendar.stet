@@ -62,13 +62,6 @@ pub fn Deadline.after(
   holidays: Set<Date>,
 ) -> Deadline? {
   claim if result is some(deadline) {
-    opened < deadline.due < deadline.forced_selling_from
-      and every date in [deadline.due, deadline.forced_selling_from] {
-        date.weekday() is not 6 | 7 and not holidays.has(date)
-      }
-  }
-
-  claim if result is some(deadline) {
     is_nth_business_day(deadline.due, days_to_meet, opened, holidays)
       and is_nth_business_day(
         deadline.forced_selling_from, days_to_forced_selling, deadline.due, holidays,

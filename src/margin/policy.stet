@@ -64,10 +64,6 @@ pub spec fn Policy.sets(self, deadline: Deadline, opened: Date, is_urgent: Bool)
 // Returns none if they'd be past the end of the calendar.
 pub fn Policy.deadlines(self, today: Date) -> Deadlines? {
   claim if result is some(deadlines) {
-    today < deadlines.usual.due and today < deadlines.urgent.due
-  }
-
-  claim if result is some(deadlines) {
     @sets(deadlines.usual, today, false) and @sets(deadlines.urgent, today, true)
   } else {
     business_days_between(today, last_date, @holidays) < @days_to_meet + @days_to_forced_selling

@@ -79,11 +79,6 @@ fn describe(book: Book, client: Str, account: Account) -> Statement {
   proved require identical(book.accounts.get(client), account)
 
   claim result.client == client and is_true_statement(result, book)
-  claim result.open_calls.map(open => open.call)
-    == account.ledger.calls.filter(call => call.status is :open)
-  claim every open in result.open_calls {
-    if open.may_force_sale { book.today > open.call.deadline.due }
-  }
 
   valuation = account.at_close
   var open_calls = List<OpenCall>(), needed = 0
