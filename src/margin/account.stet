@@ -183,6 +183,14 @@ internal fn Account.act(
     result.credits.sum(credit => credit.yen) == min(yen, was.ledger.unmet())
   }
 
+  // This follows from the last claim, but Book.act's proof is slow without it.
+  claim every at, before in was.ledger.calls {
+    @ledger.calls.get(at) is some(now)
+      and if now.status != before.status and now.credited < now.demanded {
+        action is :deposit(_) | :sell(_) | :sell_pledged(_) and @portfolio.cash >= 0
+      }
+  }
+
   claim if action is :buy(_) and was.standing(today, policy).is_restricted() { fails }
   claim if action is :buy(_) | :withdraw(_) | :release(_) and was.ledger.unmet() > 0 { fails }
   claim succeeds == was.allows(action, today, prices, policy)

@@ -3,7 +3,7 @@
 part proofs/proved
 
 import time { Date }
-import ./account { Account, Change, tells }
+import ./account { Account, Change, forgets_closed, tells }
 import ./actions { Action, Refusal, Trade, trade_none, trades_any }
 import ./book { Book, updated }
 import ./calls { Call, shares_out }
@@ -11,7 +11,7 @@ import ./money { PositiveShares }
 import ./plans { plans }
 import ./portfolio {
   Portfolio, Prices, cash_paid_in, covered_at_higher_prices, held, is_market_at,
-  lower_prices_leave_more_missing, relief_is_exact, same_prices_same_value,
+  lower_prices_leave_more_missing, lowest_traded_after, relief_is_exact, same_prices_same_value,
 }
 import ./report { statement }
 import ./selling { after_steps, fall_short, needed_now }
@@ -37,8 +37,12 @@ pub fn credit_is_not_called_again(
     invariant paid + max(owed(book, client), shortfall(book, client)) <= at_first + added
 
     spec before = shortfall(book, client)
+    spec was_owed = owed(book, client)
     outcome = book.act(client, action) catch _ { continue }
-    spec paid += outcome.credits.sum(credit => credit.yen)
+    spec credited = outcome.credits.sum(credit => credit.yen)
+    prove 0 <= owed(book, client) <= was_owed - credited
+    prove credited <= max(before, was_owed) - shortfall(book, client) or credited == 0
+    spec paid += credited
     spec added += max(shortfall(book, client) - before, 0)
   }
 
@@ -149,18 +153,24 @@ pub fn paper_gain_is_not_lent_on(take book: Book, client: Str, steps: [Step]) ->
   for step in steps {
     invariant is_valued_no_higher(lowest, account_of(book, client).lowest_traded, book.prices)
 
+    spec lowest_traded = account_of(book, client).lowest_traded
     match step {
       :advance_to(date) => book.advance_to(date) catch _ {}
       :close(closing) => {
         _ = book.close(closing) catch _ { continue }
+        prove forgets_closed(lowest_traded, account_of(book, client).lowest_traded, closing)
         lowest = updated(lowest, closing)
       }
       :halt(symbol) => book.halt(symbol)
       :resume(symbol) => book.resume(symbol)
       :act(who, action) => {
-        spec lowest_traded = account_of(book, client).lowest_traded
         _ = book.act(who, action) catch _ { continue }
         if who != client { continue }
+        prove every symbol: Text {
+          account_of(book, client).lowest_traded.get(symbol)
+            == lowest_traded_after(symbol, action.trade(), lowest_traded, book.prices)
+        }
+
         if action is :buy(trade) | :sell(trade) | :sell_pledged(trade)
             and lowest.get(trade.symbol) is some(least) {
           lowest[trade.symbol] = min(least, trade.price)
