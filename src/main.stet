@@ -4,9 +4,9 @@ import io
 import json
 import system
 import time { Date }
-import ./journal { Entry }
+import ./journal { InvalidLine, each_entry }
 import ./margin/policy { Policy }
-import ./replay { InvalidLine, Replay }
+import ./replay { Replay }
 
 // Replays a journal of prices and client actions, and reports the open margin calls.
 data Options {
@@ -24,19 +24,9 @@ fn read_and_replay(options: Options) -> Replay {
   policy_json = io.read(options.policy.path())
   policy = json.decode_strict<Policy>(policy_json) catch e { fail InvalidPolicy { reason: "{e}" } }
 
-  var replay = Replay(policy, options.on), line_number = 0
-  io.reader_or_stdin(options.journal?.path()).each_line(line => {
-    line_number += 1
-    if line.trim().is_empty() { return }
-    entry = Entry.parse(line) catch e {
-      replay.finish_close()  // If that fails too, it's the earlier error.
-      fail InvalidLine { line_number, reason: "{e}" }
-    }
-
-    replay.add(entry, line_number)
-  })
-
-  replay.finish_close()
+  var replay = Replay(policy, options.on)
+  input = io.reader_or_stdin(options.journal?.path())
+  each_entry(input, (entry, line_number) => replay.add(entry, line_number))
   replay
 }
 
