@@ -77,27 +77,24 @@ data ResumeLine is Json { date: Date, resume: Text }
 data ActionLine is Json { date: Date, client: Client, action: Action }
 type Client = Text where not it.is_blank(), "can't be blank"
 
-// Reads strictly, since a misspelled or repeated name could otherwise lose a price or a deposit.
+// A line that has none of these three names is read as a client's action.
 fn Entry.parse(line: [u8]) -> Entry {
   document = json.parse(line)
-  if document.root().get("close") is not none {
-    found = decode_line<CloseLine>(line)
-    Entry { date: found.date, event: :close(found.close) }
-  } else if document.root().get("halt") is not none {
-    found = decode_line<HaltLine>(line)
-    Entry { date: found.date, event: :halt(found.halt) }
-  } else if document.root().get("resume") is not none {
-    found = decode_line<ResumeLine>(line)
-    Entry { date: found.date, event: :resume(found.resume) }
-  } else {
-    found = decode_line<ActionLine>(line)
-    Entry { date: found.date, event: :action(found.client, found.action) }
+  match ["close", "halt", "resume"].first_where(name => document.root().get(name) is not none) {
+    some("close") => read_as<CloseLine>(line, found => (found.date, :close(found.close)))
+    some("halt") => read_as<HaltLine>(line, found => (found.date, :halt(found.halt)))
+    some("resume") => read_as<ResumeLine>(line, found => (found.date, :resume(found.resume)))
+    else => read_as<ActionLine>(line, found => (found.date, :action(found.client, found.action)))
   }
 }
 
-// The decoder counts lines in the text that it's given, so it would call every line the first.
-fn decode_line<T: Json + Owned>(line: [u8]) -> T {
-  json.decode_strict<T>(line) catch e {
+// Reads strictly, since a misspelled or repeated name could otherwise lose a price or a deposit.
+fn read_as<T: Json + Owned>(line: [u8], parts_of: fn(take T) -> (Date, Event)) -> Entry {
+  found = json.decode_strict<T>(line) catch e {
+    // The decoder counts lines in the text that it's given, so it would call every line the first.
     fail json.Error { ..e, reason: system.unquoted_line("{e.reason}".trim_prefix("line 1: ")) }
   }
+
+  (date, event) = parts_of(found)
+  Entry { date, event }
 }

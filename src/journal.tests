@@ -46,6 +46,14 @@ test "a doubtful line is rejected" {
   expect Entry.parse(`{"date":"2027-01-04",` + members + "}") fails json.Error { .. }
 }
 
+test "a line with two faults is rejected for the first" {
+  (line, message) = each(
+    (`{}`, `"date": is needed`),
+    (`{"date":"2027-01-04","halt":null,"x":1}`, `"halt": is null`),
+  )
+  expect Entry.parse(line) fails e and "{e}" == message
+}
+
 // Only the caller knows which line of the journal this is.
 test "no damage to a line gives an error with a line number of its own" {
   line = each(
