@@ -77,15 +77,23 @@ data ResumeLine is Json { date: Date, resume: Text }
 data ActionLine is Json { date: Date, client: Client, action: Action }
 type Client = Text where not it.is_blank(), "can't be blank"
 
-// A line that has none of these three names is read as a client's action.
 fn Entry.parse(line: [u8]) -> Entry {
-  document = json.parse(line)
-  match ["close", "halt", "resume"].first_where(name => document.root().get(name) is not none) {
-    some("close") => read_as<CloseLine>(line, found => (found.date, :close(found.close)))
-    some("halt") => read_as<HaltLine>(line, found => (found.date, :halt(found.halt)))
-    some("resume") => read_as<ResumeLine>(line, found => (found.date, :resume(found.resume)))
-    else => read_as<ActionLine>(line, found => (found.date, :action(found.client, found.action)))
+  match kind_of(json.parse(line).root()) {
+    :close => read_as<CloseLine>(line, found => (found.date, :close(found.close)))
+    :halt => read_as<HaltLine>(line, found => (found.date, :halt(found.halt)))
+    :resume => read_as<ResumeLine>(line, found => (found.date, :resume(found.resume)))
+    :action => read_as<ActionLine>(line, found => (found.date, :action(found.client, found.action)))
   }
+}
+
+type Kind = close | halt | resume | action
+
+// The names are written out, since a loop over them is slower.
+fn kind_of(line: json.Node) -> Kind {
+  if line.get("close") is not none { return :close }
+  if line.get("halt") is not none { return :halt }
+  if line.get("resume") is not none { return :resume }
+  :action
 }
 
 // Reads strictly, since a misspelled or repeated name could otherwise lose a price or a deposit.
