@@ -8,8 +8,8 @@
    meeting an urgent call takes meeting every older one.
 4. The credited amounts add up exactly, in whole yen.
 5. A client who meets every call on time is never restricted, and a restricted client can't buy.
-6. Forced selling never begins until a call's deadline has passed. A forced plan's newest call always
-   allows forced selling.
+6. Forced selling never begins until a call's deadline has passed. A forced plan's newest call
+   always allows forced selling.
 7. A client who does what the report says has met or ended the call. So has one whose plan is
    recorded as printed, with nothing in between, unless a step is refused as too large.
 8. No purchase, withdrawal or release values a security above its last close, or above a price at
@@ -58,7 +58,8 @@
   yen, and be two late responses.
 
 ### Ways and plans
-- A way or a plan is enough if it meets the call or repays the loan.
+- A way or a plan is enough if it meets the call or repays the loan. A way of one step is the
+  smallest of its kind that's enough.
 - A suggested sale is whole board lots, or else the whole holding with its odd shares. So of 275
   shares in lots of 100 it's 100, 200 or 275, and never 75 or 175. A holding's *least sale* is the
   smallest such sale that's enough. Where a price has a fraction and each share earns under a yen, a
@@ -81,13 +82,3 @@
 - An error in the journal names the journal's line, and no other. A close that fails is named by its
   last close line. A line that can't be read ends a close, so if that close fails, its error is the
   one that's given.
-
-### Limits
-- There are no short positions, interest, fees or stock splits.
-- A book has one policy, so an edit of it applies to the past too.
-- Client names and symbols are compared exactly as they're written.
-- A restriction stops purchases only. While any call is open, withdrawals and releases are refused
-  as well.
-- Entries of one date apply in the order given.
-- The library never sells anything. The back office records a forced sale as an ordinary sale.
-- An action is refused, and a close fails whole, if an amount would be above 10^18 yen.

@@ -2,11 +2,23 @@
 import server/scenarios { CommandResult }
 import ./command_tests/runner { action_line, after_close, after_sample, policy_with, rejected, run }
 
+const readme: [u8] = embed "../README.md"
 const sample_report: [u8] = embed "../sample/report.txt"
 
 test "the sample" with scenarios {
   expect run([], "sample.jsonl") == CommandResult { stdout: sample_report.utf8_lossy() }
   expect run(after_sample(["", " "])) == run([], "sample.jsonl")
+}
+
+fn readme_between(start: Str, end: Str) -> Text {
+  text = readme.utf8_lossy()
+  rest = text.cut_text(start).1 else panic("README.md has the example")
+  rest.cut_text(end).0
+}
+
+test "README.md's first report is what its journal gives" with scenarios {
+  journal = readme_between("tmp/main sample/policy.json <<'END'\n", "END\n")
+  expect run([journal]) == CommandResult { stdout: readme_between("```text\n", "```") }
 }
 
 test "a report for a later day shows what has become overdue" with scenarios {
